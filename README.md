@@ -1,0 +1,3 @@
+# cutcheck
+
+Compares a film's latest edit with the effects vendor's deliveries, frame by frame. See SPEC.md.
