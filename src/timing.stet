@@ -1,0 +1,88 @@
+// Which frames of its source a clip plays. It's all in whole numbers, so nothing drifts.
+import json { Json }
+import ./frames { Frame, Span }
+
+pub type Count = Int where 0 <= it <= 2_147_483_647
+pub type Length = Int where 1 <= it <= 2_147_483_647
+
+// The source moves on by `frames` in each `per` frames of the sequence, so 3 per 2 is 150%. Below
+// zero it plays in reverse, and at zero it's frozen.
+pub data Speed { frames: Frame, per: Length }
+pub Speed is Json
+
+pub const normal_speed = Speed { frames: 1, per: 1 }
+
+// A clip starts at frame `at` of its sequence, where it shows frame `source_start` of its source.
+pub data Timing { at: Frame, length: Length, source_start: Frame, speed: Speed = normal_speed }
+  where is_frame(at + length - 1), "ends past the last frame number",
+    is_frame(source_start + (length - 1) * speed.frames / speed.per),
+    "plays past the last frame number"
+
+pub Timing is Json
+
+fn is_frame(number: Int) -> Bool { Frame.of(number) is not none }
+
+pub spec fn Timing.is_playing(self, frame: Int) -> Bool { @at <= frame < @at + @length }
+
+// The source frame that's on screen at this frame of the sequence.
+pub spec fn Timing.shown_at(self, frame: Int) -> Int {
+  @source_start + (frame - @at) * @speed.frames / @speed.per
+}
+
+// Returns the source frames that play during this part of the sequence, from the first that's shown
+// to the last, or none if the clip is outside it.
+pub fn Timing.source_span(self, window: Span) -> Span? {
+  claim every frame in window.first..=window.last {
+    if @is_playing(frame) { result is some(span) and span.has(@shown_at(frame)) }
+  }
+
+  // The span is no longer than it has to be, since both of its ends are shown.
+  claim if result is some(span) {
+    every end in [span.first, span.last] {
+      any frame in window.first..=window.last { @is_playing(frame) and @shown_at(frame) == end }
+    }
+  }
+
+  first_offset = max(window.first - @at, 0)
+  last_offset = min(window.last - @at, @length - 1)
+  if first_offset > last_offset { return none }
+
+  start = @source_frame(first_offset)
+  end = @source_frame(last_offset)
+  prove every frame in @at + first_offset..=@at + last_offset {
+    min(start, end) <= @shown_at(frame) <= max(start, end)
+  } by {
+    plays_one_way(self, @at + first_offset, frame, @at + last_offset)
+  }
+
+  prove @is_playing(@at + first_offset) and @shown_at(@at + first_offset) == start
+  prove @is_playing(@at + last_offset) and @shown_at(@at + last_offset) == end
+  Span { first: min(start, end), last: max(start, end) }
+}
+
+fn Timing.source_frame(self, offset: Count) -> Frame {
+  @source_start + offset * @speed.frames / @speed.per
+}
+
+// Returns how many source frames it takes to play on for this many frames of the sequence.
+pub fn Speed.source_frames_for(self, count: Count) -> Int {
+  claim (result - 1) * @per < count * @frames.abs() <= result * @per
+
+  (count * @frames.abs()).ceil_div(@per)
+}
+
+// A clip plays the same source frames wherever it sits, so long as all of it is in view.
+pub proof fn position_is_ignored(clip: Timing, moved: Timing, window: Span) {
+  require moved.length == clip.length,
+    moved.source_start == clip.source_start,
+    moved.speed == clip.speed
+  require window.has(clip.at), window.has(clip.at + clip.length - 1)
+  require window.has(moved.at), window.has(moved.at + moved.length - 1)
+  claim moved.source_span(window) == clip.source_span(window)
+}
+
+proof fn plays_one_way(clip: Timing, early: Int, middle: Int, late: Int) {
+  require clip.at <= early <= middle <= late
+  claim clip.shown_at(early) <= clip.shown_at(middle) <= clip.shown_at(late)
+    or clip.shown_at(early) >= clip.shown_at(middle) >= clip.shown_at(late)
+}
