@@ -4,14 +4,14 @@
 SPEC.md is a short brief, so these are decisions that the owner may want to change.
 
 - **Which servers?** The brief names none, so the program defines a small JSON API for each.
-- **What is "outdated"?** Here, every version of the shot was made from a camera take other than
+- **What is "outdated"?** Here, every version of the shot was made from a plate (a camera take) other than
   the one that's now in the cut.
 - **How many spares does a sped-up shot need?** Here, enough to lengthen the shot by that many
   frames *of the film*, so 8 spares at double speed are 16 source frames. A slowed or frozen shot
   still gets 8. If the vendor's contract counts source frames, this orders more than it allows.
 - **Does a sped-up shot need the frames that it skips?** Here it does, from the first frame shown to
   the last. Otherwise a nudge inside a sped-up sequence would create a new order.
-- **What if the spares run past the end of the take?** Neither server says how long a take is, so
+- **What if the spares run past the end of the plate?** Neither server says how long a plate is, so
   they're still needed, even if their numbers are below zero.
 
 ## Rules that must always hold
