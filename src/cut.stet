@@ -23,7 +23,7 @@ pub Clip is Json
 // A Cut is always the whole film, so what isn't in it really is unneeded.
 pub type Cut {
   pub readonly revision: Text,
-  pub readonly reels: List<Text>,
+  pub readonly reels: List<Name>,
   pub readonly sequences: Map<Text, List<Clip>>,  // the reels, and what's nested in them
 }
   claim @reels.size > 0
@@ -48,7 +48,7 @@ pub Invalid is Shown {
 
 pub fn Cut.new(
   take revision: Text,
-  take reels: List<Text>,
+  take reels: List<Name>,
   take sequences: Map<Text, List<Clip>>,
 ) -> Cut {
   claim if succeeds {

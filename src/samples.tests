@@ -21,7 +21,46 @@ pub fn clip(
 }
 
 // The reels are the sequences whose names start with "reel".
-pub fn film(sequences: [(Text, List<Clip>)]) -> Cut {
-  by_id = Map.of_pairs(sequences)
-  Cut.new("r1", by_id.keys().filter(id => id.starts_with("reel")), by_id)
+pub fn film(sequences: [(Name, List<Clip>)]) -> Cut {
+  var reels = List<Name>(), by_id = Map<Text, List<Clip>>()
+  for (id, clips) in sequences {
+    by_id[id] = clips
+    if id.starts_with("reel") { reels.push(id) }
+  }
+
+  Cut.new("r1", reels, by_id)
+}
+
+// ## Generated films
+
+pub type Small = Int where 0 <= it <= 12
+type Pace = Int where -3 <= it <= 3
+type OneToThree = Int where 1 <= it <= 3
+pub type Letter = a | b | c
+
+pub data Sketch {
+  letter: Letter,
+  nests: Bool,
+  at: Small,
+  extra: Small,
+  start: Small,
+  frames: Pace,
+  per: OneToThree,
+}
+
+pub type Sketches = List<Sketch> where it.size <= 5
+
+// A sketch that nests holds the sequence `below`, or plain footage if there's none.
+pub fn clips_of(sketches: [Sketch], below: Str?) -> List<Clip> {
+  sketches.map(sketch => {
+    source = if not sketch.nests {
+      shot(sketch.letter.name)
+    } else if below is some(id) {
+      nested(id)
+    } else {
+      :footage
+    }
+
+    clip(source, sketch.at, sketch.extra + 1, sketch.start, sketch.frames, sketch.per)
+  })
 }

@@ -1,0 +1,135 @@
+import ./cut { Clip }
+import ./frames { Frames }
+import ./samples { Letter, Sketches, Small, clip, clips_of, film, nested, shot }
+
+fn needed(whole: Cut, id: Str, spares: Count) -> Text {
+  "{Frames.of(find(whole, spares).filter(need => need.shot.id == id).map(need => need.span))}"
+}
+
+test "a shot needs each stretch that's used, with spares at both ends" {
+  whole = film([
+    ("reel1", [clip(shot("S"), 0, 24, 1001), clip(:footage, 24, 99, 0)]),
+    ("reel2", [clip(shot("S"), 500, 10, 1100)]),
+  ])
+  expect needed(whole, "S", 8) == "993..1032, 1092..1117"
+  expect needed(whole, "S", 0) == "1001..1024, 1100..1109"
+  expect find(whole, 8).map(need => need.reel) == ["reel1", "reel2"]
+}
+
+test "only the part of a nested sequence that's in view is needed" {
+  inner = [clip(shot("S"), 0, 50, 1001), clip(shot("T"), 50, 50, 2001), clip(shot("U"), 100, 9, 1)]
+  whole = film([("reel1", [clip(nested("scene"), 700, 60, 40)]), ("scene", copy inner)])
+  expect needed(whole, "S", 8) == "1033..1058"
+  expect needed(whole, "T", 8) == "1993..2058"
+  expect needed(whole, "U", 8) == ""
+}
+
+// A shot at one speed, inside 10 frames of a sequence at another. Each is a number of halves.
+fn needed_at_speeds(outer: Frame, inner: Frame) -> Text {
+  whole = film([
+    ("reel1", [clip(nested("scene"), 0, 10, 0, outer, 2)]),
+    ("scene", [clip(shot("S"), 0, 100, 1001, inner, 2)]),
+  ])
+  needed(whole, "S", 8)
+}
+
+test needed_at_speeds {
+  2, 2  => "993..1018"
+  2, 4  => "985..1035"
+  4, 2  => "985..1035"
+  4, 6  => "953..1103"
+  4, 1  => "993..1018"
+  2, 1  => "993..1013"
+  0, 4  => "993..1009"
+  2, -4 => "967..1017"
+}
+
+test "spares that leave the frame numbers are refused, and not cut short" {
+  edge = each(
+    clip(shot("S"), 0, 1, 2_147_483_647),
+    clip(shot("S"), 0, 1, -2_147_483_648),
+    clip(shot("S"), 0, 1, 0, 1 << 30),
+  )
+  expect find(film([("reel1", [edge])]), 8) fails TooFast { reel: "reel1" }
+}
+
+test "sequences that double at every level don't take forever" {
+  var sequences: List<(Name, List<Clip>)> = [("reel1", [clip(nested("s0"), 0, 10, 0)])]
+  for level in 0..200 {
+    below = clip(nested("s{level + 1}"), 0, 10, 0)
+    sequences.push((Name("s{level}"), [below, below]))
+  }
+
+  sequences.push(("s200", [clip(shot("S"), 0, 10, 1001)]))
+  expect needed(film(sequences), "S", 8) == "993..1018"
+}
+
+// Plays these frames of a sequence one at a time, and notes the frames of shot `id` that go by.
+fn play(whole: Cut, sequence: Str, window: [Int], id: Str, edit seen: List<Span>) {
+  for each_clip in whole.sequences[sequence] {
+    timing = each_clip.timing
+    var shown = List<Int>(), position = timing.source_start, progress = 0
+    for frame in timing.at..timing.at + timing.length {
+      if window.has(frame) { shown.push(position) }
+      progress += timing.speed.frames.abs()
+      while progress >= timing.speed.per {
+        progress -= timing.speed.per
+        position += timing.speed.frames.sign()
+      }
+    }
+
+    var passed = List<Int>()
+    for frame in (shown.min() else continue)..=(shown.max() else continue) { passed.push(frame) }
+    match each_clip.source {
+      :sequence(inner) => play(whole, inner.id, passed, id, edit seen)
+      :shot(found) => if found.id == id {
+        for frame in passed { seen.push(Span { first: Frame(frame), last: Frame(frame) }) }
+      }
+      :footage => {}
+    }
+  }
+}
+
+test "agrees with playing the film a frame at a time" (
+  reel: Sketches,
+  scene: Sketches,
+  beat: Sketches,
+) {
+  whole = film([
+    ("reel1", clips_of(reel, "scene")),
+    ("scene", clips_of(scene, "beat")),
+    ("beat", clips_of(beat, none)),
+  ])
+  for letter in Letter.all {
+    var seen = List<Span>()
+    play(whole, "reel1", List.filled_by(30, frame => frame), letter.name, edit seen)
+    expect needed(whole, letter.name, 0) == "{Frames.of(seen)}"
+  }
+}
+
+// Each clip moves to a new place: in its own reel, in another, or in a sequence that's nested
+// there.
+test "moving clips never changes what's needed" (
+  reel: Sketches,
+  scene: Sketches,
+  places: [(Letter, Small); 5],
+  spares: Small,
+) {
+  clips = clips_of(reel, "scene")
+  var homes = List.filled(3, List<Clip>())
+  for i, moved in clips {
+    (home, at) = places[i]
+    homes[Int(home)].push(Clip { ..moved, timing: timing.Timing { ..moved.timing, at: at * 7 } })
+  }
+
+  before = film([("reel1", clips), ("scene", clips_of(scene, none))])
+  after = film([
+    ("reel2", homes[0].reversed()),
+    ("reel1", homes[1] + [clip(nested("montage"), 5000, 100, 0)]),
+    ("montage", homes[2]),
+    ("scene", clips_of(scene, none)),
+  ])
+  for letter in Letter.all {
+    expect needed(after, letter.name, spares) == needed(before, letter.name, spares)
+  }
+}
