@@ -1,7 +1,9 @@
-// Short ways for tests to build a film.
-import ./cut { Clip, Cut, Name, Nested, Shot, Source }
-import ./frames { Frame }
+// Short ways for tests to build a film, and the vendor's work on it.
+import ./cut { Clip, Cut, Name, Nested, Shot, Source, VersionNumber }
+import ./frames { Frame, Frames, Span }
+import ./needs { Need }
 import ./timing { Length, Speed, Timing }
+import ./work { Standing, Version }
 
 pub fn shot(id: Str, plate: Str = "A") -> Source {
   :shot(Shot { id: Name(id), plate: Name(plate) })
@@ -29,6 +31,20 @@ pub fn film(sequences: [(Name, List<Clip>)]) -> Cut {
   }
 
   Cut.new("r1", reels, by_id)
+}
+
+pub fn need(first: Frame, last: Frame, plate: Name = "A") -> Need {
+  Need { shot: Shot { id: "S", plate }, reel: "reel1", span: Span { first, last } }
+}
+
+pub fn version(
+  number: VersionNumber,
+  standing: Standing,
+  first: Frame,
+  last: Frame,
+  plate: Name = "A",
+) -> Version {
+  Version { number, plate, frames: Frames.of([Span { first, last }]), standing }
 }
 
 // ## Generated films
