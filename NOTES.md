@@ -19,5 +19,5 @@ SPEC.md is a short brief, so these are decisions that the owner may want to chan
 2. Moving a shot within the film never creates a new order.
 3. No work is called unneeded until every reel of one revision has been read.
 4. Every frame that the film shows is counted as needed, however it's nested or sped up.
-5. An order has every frame that's still missing, and none that I don't need or have already ordered.
+5. An order has every frame that's still missing, and none that I don't need or that's on order.
 6. I'm never told to pause work on a frame that the cut needs.

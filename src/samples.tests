@@ -3,7 +3,7 @@ import ./cut { Clip, Cut, Name, Nested, Shot, Source, VersionNumber }
 import ./frames { Frame, Frames, Span }
 import ./needs { Need }
 import ./timing { Length, Speed, Timing }
-import ./work { Standing, Version }
+import ./work { Job, JobState, Standing, Version }
 
 pub fn shot(id: Str, plate: Str = "A") -> Source {
   :shot(Shot { id: Name(id), plate: Name(plate) })
@@ -45,6 +45,10 @@ pub fn version(
   plate: Name = "A",
 ) -> Version {
   Version { number, plate, frames: Frames.of([Span { first, last }]), standing }
+}
+
+pub fn job(id: Name, state: JobState, first: Frame, last: Frame, plate: Name = "A") -> Job {
+  Job { id, shot: "S", plate, frames: [Span { first, last }], state }
 }
 
 // ## Generated films
