@@ -1,0 +1,43 @@
+import ./samples { clip, film, job, nested, shot, version }
+
+fn work_on_s(versions: [Version], jobs: [Job]) -> Map<Name, ShotWork> {
+  Map.of_pairs([(Name("S"), ShotWork { versions: copy versions, jobs: copy jobs })])
+}
+
+test "every shot that either side knows is reviewed once, in order of name" {
+  whole = film([
+    ("reel1", [clip(shot("T"), 0, 9, 1), clip(shot("R"), 9, 9, 1), clip(shot("T"), 18, 9, 1)]),
+  ])
+  reviews = of_film(whole, work_on_s([], [job("j", :active, 1, 9)]), 8)
+  expect reviews.map(each => "{each.shot} {each.status.name} {each.pause.size}")
+    == ["R not_delivered 0", "S unneeded 1", "T not_delivered 0"]
+}
+
+test "a shot is judged on all the reels that use it" {
+  whole = film([
+    ("reel1", [clip(shot("S"), 0, 24, 1009)]),
+    ("reel2", [clip(nested("flashback"), 0, 10, 0)]),
+    ("flashback", [clip(shot("S"), 0, 10, 1030)]),
+  ])
+  versions = [
+    version(1, :approved, 1001, 1040),
+    version(2, :approved, 1001, 1047),
+    version(3, :approved, 1001, 1050),
+  ]
+  short = of_film(whole, work_on_s(versions[..1], []), 8)[0]
+  expect short.status is :too_short and short.reels == ["reel1", "reel2"]
+  expect short.plan is some(plan) and "{plan.order}" == "1041..1047"
+
+  ready = of_film(whole, work_on_s(versions, []), 8)[0]
+  expect ready.status is :ready and ready.usable.map(each => each.number) == [3, 2]
+  expect ready.plan is some(plan) and plan.order.is_empty()
+}
+
+test "with mixed plates, nothing is ordered, and work on either goes on" {
+  whole = film([("reel1", [clip(shot("S", "B"), 0, 10, 1), clip(shot("S", "A"), 10, 10, 1)])])
+  jobs = [job("a", :active, 1, 9, "A"), job("b", :active, 1, 9, "B"), job("c", :active, 1, 9, "C")]
+  mixed = of_film(whole, work_on_s([], jobs), 0)[0]
+  expect mixed.status is :mixed_plates and mixed.plan is none
+  expect mixed.needed.map(((plate, frames)) => "{plate} {frames}") == ["A 1..10", "B 1..10"]
+  expect mixed.pause.map(each => each.id) == ["c"]
+}
