@@ -1,0 +1,57 @@
+// The cutting room's server, which has every revision of the edit.
+import error
+import json { Json }
+import tasks
+import web
+import ./cut { Clip, Cut, Name }
+
+const max_calls_at_once = 8
+
+data Revision is Json { id: Name, reels: List<Name> }
+data Sequence is Json { id: Text, revision: Text, clips: List<Clip> }
+
+// The editors keep working while this runs, so "latest" is asked for once, and everything else by
+// the id that it gave. Fails unless every reel, and every sequence inside one, could be read.
+pub fn fetch_cut(api: web.Client, film: Str, wanted: Str) -> Cut {
+  revision = api.get_json<Revision>("/films/{film}/revisions/{wanted}") catch e {
+    fail error.other("can't read revision {wanted} of {film}: {e}")
+  }
+
+  if revision.id == "latest" { fail error.other("the latest revision has no id of its own") }
+  if wanted != "latest" and revision.id != wanted {
+    fail error.other("asked for revision {wanted}, and got {revision.id}")
+  }
+
+  reels = Set.of(revision.reels).keys()
+  var sequences = Map<Text, List<Clip>>(), unread: List<Text> = reels.map(reel => Text(reel))
+  while not unread.is_empty() {
+    fetched = tasks.map(
+      unread,
+      max_tasks: max_calls_at_once,
+      id => fetch_sequence(api, film, revision.id, id),
+    )
+    nested = Set.of(fetched.flat_map(sequence => cut.nested_ids(sequence.clips)))
+    for sequence in take fetched { sequences[sequence.id] = sequence.clips }
+    unread = nested.keys().filter(id => not sequences.has(id))
+  }
+
+  Cut.new(revision.id, reels, sequences) catch e {
+    fail error.other("can't use revision {revision.id}: {e}")
+  }
+}
+
+fn fetch_sequence(api: web.Client, film: Str, revision: Str, id: Str) -> Sequence {
+  claim if succeeds { result.id == id and result.revision == revision }
+
+  sequence = api.get_json<Sequence>("/films/{film}/revisions/{revision}/sequences/{id}") catch e {
+    fail error.other("can't read sequence {id}: {e}")
+  }
+
+  if sequence.id != id or sequence.revision != revision {
+    fail error.other(
+      "asked for sequence {id} of {revision}, and got {sequence.id} of {sequence.revision}"
+    )
+  }
+
+  sequence
+}

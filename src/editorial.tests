@@ -1,0 +1,71 @@
+import ./samples { clip, nested, shot }
+
+fn revision_reply(reels: Str) -> web.SendResult {
+  web.reply(200, `{"id":"r7","reels":` + reels + "}")
+}
+
+fn sequence_reply(id: Str, clips: [Clip], revision: Str = "r7") -> web.SendResult {
+  web.reply(200, json.encode(Sequence { id, revision, clips: copy clips }))
+}
+
+fn fetch_from(edit http: web.FakeHttp, wanted: Str = "latest") -> Cut {
+  api = web.Client { site: web.site("https://edit.example") }
+  with Http = edit http { fetch_cut(api, "tide", wanted) }
+}
+
+// The message that the user gets when the server gives these replies.
+fn refusal(replies: List<web.SendResult>, wanted: Str = "latest") -> Text {
+  var http = web.FakeHttp { replies }
+  _ = fetch_from(edit http, wanted) catch e { return e.operator_message() }
+  "no failure"
+}
+
+test "each sequence is read once, from the revision that was the latest at the start" {
+  scene = clip(nested("scene 4/b"), 0, 10, 0)
+  var http = web.FakeHttp {
+    replies: [
+      revision_reply(`["reel1","reel1"]`),
+      sequence_reply("reel1", [scene, scene]),
+      sequence_reply("scene 4/b", [clip(shot("S"), 0, 10, 1001)]),
+    ],
+  }
+
+  whole = fetch_from(edit http)
+  expect whole.revision == "r7" and whole.reels == ["reel1"]
+  expect whole.sequences["scene 4/b"] == [clip(shot("S"), 0, 10, 1001)]
+  expect http.sent.map(
+    request => request.url.trim_prefix("https://edit.example/films/tide/revisions/")
+  ) == ["latest", "r7/sequences/reel1", "r7/sequences/scene%204%2Fb"]
+}
+
+test "an answer to some other question is refused" {
+  one_reel = revision_reply(`["reel1"]`)
+  expect refusal([one_reel], "r6") == "asked for revision r6, and got r7"
+  expect refusal([one_reel, sequence_reply("reel1", [], "r8")])
+    == "asked for sequence reel1 of r7, and got reel1 of r8"
+  expect refusal([one_reel, sequence_reply("reel2", [])])
+    == "asked for sequence reel1 of r7, and got reel2 of r7"
+}
+
+test "a reel that's missing or has no list of clips isn't taken to be empty" {
+  reply = each(
+    web.reply(404),
+    web.reply(200, `{"id":"reel1","revision":"r7"}`),
+    web.reply(200, `{"id":"reel1","revision":"r7","clips":null}`),
+    web.reply(200, `{"id":"reel1","revision":"r7","clips":[`),
+  )
+  expect refusal([revision_reply(`["reel1"]`), reply]).starts_with("can't read sequence reel1: ")
+}
+
+test "a revision with no reels, or with a loop, is refused" {
+  expect refusal([revision_reply("[]")]) == "can't use revision r7: it has no reels"
+  expect refusal([
+    revision_reply(`["reel1"]`),
+    sequence_reply("reel1", [clip(nested("reel1"), 0, 1, 0)]),
+  ]) == "can't use revision r7: sequence reel1 is nested inside itself"
+}
+
+test "a revision that's only called latest is refused, since it could change between reels" {
+  expect refusal([web.reply(200, `{"id":"latest","reels":["reel1"]}`)])
+    == "the latest revision has no id of its own"
+}
