@@ -1,0 +1,61 @@
+fn page(items: Str, next: Str = "null") -> web.SendResult {
+  web.reply(200, `{"items":[` + items + `],"next":` + next + "}")
+}
+
+const delivery = `{"shot":"S","version":1,"plate":"A","frames":[{"first":1001,"last":1040}]}`
+const approval = `{"id":1,"shot":"S","version":1,"decision":"approved"}`
+const rejection = `{"id":2,"shot":"S","version":1,"decision":"rejected"}`
+
+fn fetch_from(edit http: web.FakeHttp) -> Map<Name, ShotWork> {
+  api = web.Client { site: web.site("https://vendor.example") }
+  with Http = edit http { fetch_work(api, "tide") }
+}
+
+// The message that the user gets when the server gives these replies.
+fn refusal(replies: List<web.SendResult>) -> Text {
+  var http = web.FakeHttp { replies }
+  _ = fetch_from(edit http) catch e { return e.operator_message() }
+  "no failure"
+}
+
+test "every page is read, even after an empty one, and the jobs come first" {
+  var http = web.FakeHttp {
+    replies: [
+      page(""),
+      page("", `"a&b=c"`),
+      page(delivery),
+      page(approval, `"2"`),
+      page(rejection),
+    ],
+  }
+
+  expect fetch_from(edit http)["S"].versions.map(version => version.standing) == [:rejected]
+  expect http.sent.map(request => request.url.trim_prefix("https://vendor.example/films/tide/"))
+    == ["jobs", "deliveries", "deliveries?cursor=a%26b%3Dc", "approvals", "approvals?cursor=2"]
+}
+
+test "pages that never end are refused" {
+  expect refusal([page("", `"a"`), page("", `"b"`), page("", `"a"`)])
+    == "can't read the vendor's jobs: the pages go round in a circle"
+}
+
+test "a list that may be incomplete is refused, since the rest could have a rejection" {
+  broken = each(
+    web.reply(404),
+    web.reply(200, `{"items":[]}`),
+    web.reply(200, `{"next":null}`),
+    page("", `""`),
+    page(rejection.replace("rejected", "withdrawn")),
+  )
+  expect refusal([page(""), page(delivery), page(approval, `"2"`), broken])
+    .starts_with("can't read the vendor's approvals: ")
+}
+
+test "lists that contradict themselves are refused" {
+  expect refusal([
+    page(""),
+    page(delivery, `"2"`),
+    page(delivery.replace("1040", "1050")),
+    page(""),
+  ]) == "can't use the vendor's lists: version 1 of S is listed twice, with different details"
+}
