@@ -8,6 +8,7 @@ import ./work { Job, Version }
 // How to get one version that has every frame. Frames from different versions are never put
 // together, so this builds on one of them, or on none if there's no candidate.
 pub data Plan {
+  plate: Name,
   base: Version?,
   missing: Frames,  // needed, and not in the base
   order: Frames,    // missing, and not in any open job
@@ -32,7 +33,7 @@ pub spec fn is_exact(plan: Plan, plate: Name, needs: [Need], jobs: [Job]) -> Boo
 // Builds on the version that leaves least to order, and then least to wait for. After that, it
 // prefers one that's approved, and then the newest.
 pub fn plan(plate: Name, needs: [Need], versions: [Version], jobs: [Job]) -> Plan {
-  claim is_exact(result, plate, needs, jobs)
+  claim result.plate == plate and is_exact(result, plate, needs, jobs)
   claim if result.base is some(base) {
     versions.has(base) and base.plate == plate and base.standing is not :rejected
   }
@@ -51,7 +52,7 @@ pub fn plan(plate: Name, needs: [Need], versions: [Version], jobs: [Job]) -> Pla
   })
 
   missing = if base is some(version) { wanted.without(version.frames) } else { wanted }
-  Plan { base, missing, order: missing.without(on_order) }
+  Plan { plate, base, missing, order: missing.without(on_order) }
 }
 
 fn frames_of(jobs: [Job]) -> Frames {

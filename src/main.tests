@@ -1,0 +1,188 @@
+// These tests run the real main against fakes of both servers.
+import json { Json }
+import server/scenarios {
+  CommandResult, FakeResponse, PeerRequest, Peers, peer_address, run_command,
+}
+import ./cut { Clip }
+import ./frames { Frame, Span }
+import ./samples { clip, nested, shot }
+import ./work { Approval, Decision, Delivery, Job, JobState }
+
+with scenarios
+
+// ## The fake servers
+
+shared type Servers {
+  sequences: Map<Text, List<Clip>>,
+  jobs: List<Job>,
+  deliveries: List<Delivery>,
+  approvals: List<Approval>,
+}
+
+Servers is Peers {
+  fn respond(edit self, request: PeerRequest) -> FakeResponse {
+    // Nothing is ever changed, and each token goes only to its own server.
+    expect request.route[0] == "GET"
+    expect request.header("authorization") == "Bearer {request.peer}-placeholder"
+
+    if request.route.size < 4 or request.route[2] != "tide" { return FakeResponse { status: 404 } }
+    match (request.peer, request.route[3..]) {
+      ("edit", ["revisions", "latest" | "r7"]) => FakeResponse {
+        body: `{"id":"r7","reels":["reel1","reel2"]}`,
+      }
+      ("edit", ["revisions", "r7", "sequences", id]) if @sequences.has(id) => FakeResponse {
+        body: json.object()
+          .put("id", id)
+          .put("revision", "r7")
+          .put("clips", @sequences[id])
+          .finish(),
+      }
+      ("vendor", ["jobs"]) => page_of(@jobs, request)
+      ("vendor", ["deliveries"]) => page_of(@deliveries, request)
+      ("vendor", ["approvals"]) => page_of(@approvals, request)
+      else => FakeResponse { status: 404 }
+    }
+  }
+}
+
+fn page_of<T: Json>(items: [T], request: PeerRequest) -> FakeResponse {
+  start = (request.query.get("cursor") else "0").to_int() else panic("the fake gave the cursor")
+  end = min(start + 4, items.size)
+  listed = items[start..end].map(item => json.encode(item)).join(",")
+  next = if end < items.size { "\"{end}\"" } else { "null" }
+  FakeResponse { body: `{"items":[` + listed + `],"next":` + next + "}" }
+}
+
+fn delivered(id: Name, version: Size, first: Frame, last: Frame) -> Delivery {
+  Delivery { shot: id, version, plate: "A", frames: [Span { first, last }] }
+}
+
+fn decided(order: Int, id: Name, version: Size, decision: Decision = :approved) -> Approval {
+  Approval { id: order, shot: id, version, decision }
+}
+
+fn taken(job: Name, id: Name, first: Frame, last: Frame, state: JobState = :active) -> Job {
+  Job { id: job, shot: id, plate: "A", frames: [Span { first, last }], state }
+}
+
+with Peers = Servers {
+  sequences: Map.of_pairs([
+    (
+      "reel1",
+      [
+        clip(shot("dock"), 0, 24, 1009),
+        clip(nested("storm"), 24, 20, 0, 2),
+        clip(shot("gull", "B"), 44, 10, 1009),
+      ],
+    ),
+    (
+      "reel2",
+      [
+        clip(:footage, 0, 99, 0),
+        clip(shot("mast"), 99, 10, 1009),
+        clip(shot("reef"), 109, 10, 1009),
+      ],
+    ),
+    ("storm", [clip(shot("wave"), 0, 100, 1017), clip(shot("whale"), 100, 50, 1009)]),
+  ]),
+  jobs: [
+    taken("j1", "wave", 1061, 1065),
+    taken("j2", "whale", 1001, 1066),
+    taken("j3", "gull", 1001, 1026),
+    taken("j4", "reef", 1001, 1026, :paused),
+    taken("j5", "dock", 1041, 1050),
+  ],
+  deliveries: [
+    delivered("dock", 1, 1001, 1040),
+    delivered("dock", 2, 1001, 1040),
+    delivered("dock", 3, 1001, 1040),
+    delivered("wave", 1, 1009, 1060),
+    delivered("gull", 1, 1001, 1026),
+    delivered("mast", 1, 1001, 1026),
+  ],
+  approvals: [
+    decided(1, "dock", 1),
+    decided(2, "dock", 2),
+    decided(3, "dock", 3),
+    decided(4, "wave", 1),
+    decided(5, "gull", 1),
+    decided(6, "dock", 3, :rejected),
+  ],
+}
+
+fn with_servers(story: fn()) {
+  variables: [Str] = [
+    "EDIT_URL={peer_address("edit")}",
+    "EDIT_TOKEN=edit-placeholder",
+    "VENDOR_URL={peer_address("vendor")}",
+    "VENDOR_TOKEN=vendor-placeholder",
+  ]
+  scenarios.run(main, autostart: false, settings: variables, story)
+}
+
+// ## Tests
+
+const full_report = """
+  tide, revision r7: 2 reels, 8 spare frames at each end
+  1 not delivered, 1 outdated, 1 too short, 1 awaiting approval, 1 ready, 1 unneeded
+
+  Shots
+    Shot   Status             Usable  Reels  Needed
+    dock   ready              v2, v1  reel1  1001..1040 of A
+    gull   outdated           -       reel1  1001..1026 of B
+    mast   awaiting approval  -       reel2  1001..1026 of A
+    reef   not delivered      -       reel2  1001..1026 of A
+    wave   too short          -       reel1  1001..1071 of A
+    whale  unneeded           -       -      -
+
+  To order
+    Shot  Plate  As               Count  Frames
+    gull  B      new version      26     1001..1026
+    wave  A      extension of v1  14     1001..1008, 1066..1071
+
+  Already on order
+    Shot  Plate  As               Count  Frames
+    reef  A      new version      26     1001..1026
+    wave  A      extension of v1  5      1061..1065
+
+  To resume
+    Job  Shot  Plate  Frames
+    j4   reef  A      1001..1026
+
+  Can be paused
+    Job  Shot   Plate  Frames      Why
+    j5   dock   A      1041..1050  the frames aren't in the cut
+    j3   gull   A      1001..1026  the plate isn't in the cut
+    j2   whale  A      1001..1066  the shot isn't in the cut
+
+  """
+
+test "it reports usable versions, frames to order and work to pause" {
+  with_servers(() => {
+    expect run_command(each("tide", "tide --revision r7")) == CommandResult { stdout: full_report }
+  })
+}
+
+test "one more spare makes a ready shot too short, and keeps its extension going" {
+  with_servers(() => {
+    run = run_command("tide --spares 9")
+    expect run.stdout.contains("dock   too short") and not run.stdout.contains("j5")
+    expect run.stdout.contains("dock  A      extension of v2  1      1000\n")
+  })
+}
+
+test "a name from a server can't forge a line of the report" {
+  with_servers(() => {
+    Peers.jobs.push(taken("j6\nTo order\u{1b}[2J", "kelp", 1, 9))
+    expect run_command("tide").stdout.contains("  j6\u{fffd}To order\u{fffd}[2J  kelp")
+  })
+}
+
+test "a wrong option or setting exits with 2" {
+  with_servers(() => {
+    run = run_command(
+      each("", "''", "tide --spares -1", "EDIT_URL=nowhere tide", "VENDOR_TOKEN= tide")
+    )
+    expect run.exit_code == 2 and run.stdout == ""
+  })
+}

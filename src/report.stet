@@ -1,0 +1,94 @@
+// Writes the reviews for people to read.
+import printf
+import unicode
+import ./cut { Name }
+import ./frames { Frames }
+import ./orders { Plan }
+import ./review { ShotReview }
+import ./status { Status }
+import ./work { Job }
+
+pub data Report {
+  film: Text,
+  revision: Text,
+  reels: List<Name>,
+  spares: Int,
+  shots: List<ShotReview>,
+}
+
+// The servers choose the names, so all of them go through `format_table` or
+// `replace_control_chars`, and can't forge a line.
+pub fn Report.to_text(self) -> Text {
+  reels = @reels.size.with_noun("reel", "reels")
+  spares = @spares.with_noun("spare frame", "spare frames")
+  title = "{@film}, revision {@revision}: {reels}, {spares} at each end"
+
+  var to_order = Rows(), on_order = Rows(), to_resume = Rows(), to_pause = Rows()
+  for shot in @shots {
+    if shot.plan is some(plan) {
+      coming = plan.missing.without(plan.order)
+      if not plan.order.is_empty() { to_order.push(order_row(shot, plan, plan.order)) }
+      if not coming.is_empty() { on_order.push(order_row(shot, plan, coming)) }
+    }
+
+    for job in shot.resume { to_resume.push(job_row(job)) }
+    for job in shot.pause { to_pause.push(job_row(job) + [why_pause(shot, job)]) }
+  }
+
+  "{printf.replace_control_chars(title)}\n{tally(@shots)}\n"
+    + section("Shots", shot_columns, @shots.map(shot_row))
+    + section("To order", order_columns, to_order)
+    + section("Already on order", order_columns, on_order)
+    + section("To resume", job_columns, to_resume)
+    + section("Can be paused", job_columns + ["Why"], to_pause)
+}
+
+type Rows = List<List<Text>>
+
+const shot_columns: List<Text> = ["Shot", "Status", "Usable", "Reels", "Needed"]
+const order_columns: List<Text> = ["Shot", "Plate", "As", "Count", "Frames"]
+const job_columns: List<Text> = ["Job", "Shot", "Plate", "Frames"]
+
+fn section(title: Str, columns: List<Text>, rows: Rows) -> Text {
+  if rows.is_empty() { return "" }
+  var text = "\n{title}\n"
+  for line in unicode.format_table([columns] + rows, []).lines() { text += "  {line}\n" }
+  text
+}
+
+fn tally(shots: [ShotReview]) -> Text {
+  if shots.is_empty() { return "No effects shots" }
+  Status.all
+    .filter_map(status => {
+      count = shots.count(shot => shot.status == status)
+      if count > 0 { "{count} {status.label}" } else { none }
+    })
+    .join(", ")
+}
+
+fn shot_row(shot: ShotReview) -> List<Text> {
+  [
+    shot.shot,
+    shot.status.label,
+    or_dash(shot.usable.map(version => "v{version.number}").join(", ")),
+    or_dash(shot.reels.join(", ")),
+    or_dash(shot.needed.map(((plate, frames)) => "{frames} of {plate}").join("; ")),
+  ]
+}
+
+fn or_dash(cell: Str) -> Text {
+  if cell.is_empty() { "-" } else { cell }
+}
+
+fn order_row(shot: ShotReview, plan: Plan, frames: Frames) -> List<Text> {
+  kind = if plan.base is some(base) { "extension of v{base.number}" } else { "new version" }
+  [shot.shot, plan.plate, kind, "{frames.count()}", "{frames}"]
+}
+
+fn job_row(job: Job) -> List<Text> { [job.id, job.shot, job.plate, "{Frames.of(job.frames)}"] }
+
+fn why_pause(shot: ShotReview, job: Job) -> Text {
+  if shot.status is :unneeded { return "the shot isn't in the cut" }
+  if shot.needed.all(((plate, _)) => plate != job.plate) { return "the plate isn't in the cut" }
+  "the frames aren't in the cut"
+}
