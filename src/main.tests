@@ -1,7 +1,8 @@
 // These tests run the real main against fakes of both servers.
 import json { Json }
 import server/scenarios {
-  CommandResult, FakeResponse, PeerRequest, Peers, peer_address, run_command,
+  Behavior, CommandResult, FakeResponse, PeerRequest, Peers, peer_address, run_command, set_peer,
+  set_peer_behavior,
 }
 import ./cut { Clip }
 import ./frames { Frame, Span }
@@ -17,6 +18,8 @@ shared type Servers {
   jobs: List<Job>,
   deliveries: List<Delivery>,
   approvals: List<Approval>,
+  hiccups: List<Int> = [],            // statuses for the next calls
+  calls_until_delivery: Int? = none,  // how many calls the vendor answers before it delivers j1
 }
 
 Servers is Peers {
@@ -24,6 +27,15 @@ Servers is Peers {
     // Nothing is ever changed, and each token goes only to its own server.
     expect request.route[0] == "GET"
     expect request.header("authorization") == "Bearer {request.peer}-placeholder"
+
+    if @hiccups.pop() is some(status) { return FakeResponse { status } }
+    if request.peer == "vendor" and @calls_until_delivery is some(calls) {
+      @calls_until_delivery = calls - 1
+      if calls == 0 {
+        @jobs[0].state = :closed
+        @deliveries.push(delivered("wave", 2, 1009, 1065))
+      }
+    }
 
     if request.route.size < 4 or request.route[2] != "tide" { return FakeResponse { status: 404 } }
     match (request.peer, request.route[3..]) {
@@ -184,5 +196,73 @@ test "a wrong option or setting exits with 2" {
       each("", "''", "tide --spares -1", "EDIT_URL=nowhere tide", "VENDOR_TOKEN= tide")
     )
     expect run.exit_code == 2 and run.stdout == ""
+  })
+}
+
+test "if any reel or nested sequence can't be read, nothing is called ready or unneeded" {
+  with_servers(() => {
+    id = each("reel1", "reel2", "storm")
+    path = "/films/tide/revisions/r7/sequences/{id}"
+    set_peer_behavior(
+      "edit",
+      each(
+        Behavior { path, response: :status(404) },
+        Behavior { path, response: :status(503) },
+        Behavior { path, body: "<html>" },
+        Behavior { path, delay: 10m },
+      ),
+    )
+    run = run_command("tide")
+    expect run.exit_code == 1 and run.stdout == ""
+    expect run.stderr.contains("cutcheck: can't read sequence {id}: ")
+  })
+}
+
+test "if one of the vendor's lists can't be read, there's no report" {
+  with_servers(() => {
+    list = each("jobs", "deliveries", "approvals")
+    set_peer_behavior("vendor", Behavior { path: "/films/tide/{list}", response: :status(401) })
+    run = run_command("tide")
+    expect run.exit_code == 1 and run.stdout == ""
+    expect run.stderr.contains("cutcheck: can't read the vendor's {list}: ")
+    expect not run.stderr.contains("placeholder")
+  })
+}
+
+test "whatever fails, the report is whole or there's none" {
+  with_servers(() => {
+    set_peer(each("edit", "vendor"), :flaky(30))
+    run = simulate(only: [], () => run_command("tide"))
+    expect (run.exit_code, run.stdout) == (0, full_report) or (run.exit_code, run.stdout) == (1, "")
+  })
+}
+
+test "a call that fails once is tried again" {
+  with_servers(() => {
+    Peers.hiccups = [429, 500, 503]
+    run = run_command("tide")
+    expect run.exit_code == 0 and run.stdout == full_report and Peers.hiccups.is_empty()
+  })
+}
+
+test "a job that's delivered during the run is never ordered again" {
+  with_servers(() => {
+    Peers.calls_until_delivery = each(0..8)
+    run = run_command("tide")
+    expect run.exit_code == 0
+    expect run.stdout.contains("14     1001..1008, 1066..1071\n")
+  })
+}
+
+test "moving shots to another reel creates no order" {
+  with_servers(() => {
+    moved = (Peers.sequences["reel1"] + Peers.sequences["reel2"]).map(each => Clip {
+      ..each,
+      timing: timing.Timing { ..each.timing, at: 9000 - each.timing.at },
+    })
+
+    Peers.sequences["reel1"] = []
+    Peers.sequences["reel2"] = moved
+    expect run_command("tide").stdout == full_report.replace("reel1", "reel2")
   })
 }
