@@ -4,7 +4,7 @@ import server/scenarios {
   Behavior, CommandResult, FakeResponse, PeerRequest, Peers, peer_address, run_command, set_peer,
   set_peer_behavior,
 }
-import ./cut { Clip }
+import ./cut { Clip, Shot }
 import ./frames { Frame, Span }
 import ./samples { clip, nested, shot }
 import ./work { Approval, Decision, Delivery, Job, JobState }
@@ -82,7 +82,7 @@ with Peers = Servers {
     (
       "reel1",
       [
-        clip(shot("dock"), 0, 24, 1009),
+        clip(:shot(Shot { id: "dock", plate: "A", version: 1 }), 0, 24, 1009),
         clip(nested("storm"), 24, 20, 0, 2),
         clip(shot("gull", "B"), 44, 10, 1009),
       ],
@@ -166,6 +166,10 @@ const full_report = """
     j5   dock   A      1041..1050  the frames aren't in the cut
     j3   gull   A      1001..1026  the plate isn't in the cut
     j2   whale  A      1001..1066  the shot isn't in the cut
+
+  To update in the edit
+    Shot  From  To
+    dock  v1    v2
 
   """
 

@@ -41,6 +41,7 @@ pub fn Report.to_text(self) -> Text {
     + section("Already on order", order_columns, on_order)
     + section("To resume", job_columns, to_resume)
     + section("Can be paused", job_columns + ["Why"], to_pause)
+    + section("To update in the edit", ["Shot", "From", "To"], @shots.filter_map(update_row))
 }
 
 type Rows = List<List<Text>>
@@ -91,4 +92,9 @@ fn why_pause(shot: ShotReview, job: Job) -> Text {
   if shot.status is :unneeded { return "the shot isn't in the cut" }
   if shot.needed.all(((plate, _)) => plate != job.plate) { return "the plate isn't in the cut" }
   "the frames aren't in the cut"
+}
+
+fn update_row(shot: ShotReview) -> List<Text>? {
+  if shot.superseded.is_empty() { return none }
+  [shot.shot, shot.superseded.map(number => "v{number}").join(", "), "v{shot.usable[0].number}"]
 }

@@ -16,6 +16,7 @@ pub data ShotReview {
   plan: Plan?,                   // none if the shot is unneeded or has mixed plates
   pause: List<Job>,
   resume: List<Job>,
+  superseded: List<VersionNumber>,  // in the cut, where the newest usable version should be
 }
 
 // Whether some reel shows this frame of the shot, through at most `depth` sequences.
@@ -88,16 +89,36 @@ fn of_shot(shot: Name, shot_needs: [Need], shot_work: ShotWork) -> ShotReview {
     plan = made
   }
 
+  usable =
+    status.usable_versions(shot_needs, shot_work.versions).sorted_by(version => -version.number)
+  superseded = if usable.first() is some(newest) {
+    superseded_by(newest, shot_needs, shot_work.versions)
+  } else {
+    []
+  }
+
   plates = Set.of(shot_needs.map(need => need.shot.plate)).keys().sorted()
   ShotReview {
     shot,
     status: status.status_of(shot_needs, shot_work.versions),
     reels: Set.of(shot_needs.map(need => need.reel)).keys(),
     needed: plates.map(plate => (plate, status.frames_wanted(plate, shot_needs))),
-    usable: status.usable_versions(shot_needs, shot_work.versions)
-      .sorted_by(version => -version.number),
+    usable,
     plan,
     pause: orders.jobs_to_pause(shot_needs, shot_work.jobs),
     resume,
+    superseded,
   }
+}
+
+// Returns the versions in the cut that are older than this one, or that can never be used. A newer
+// one that may yet be used is left alone, since editors cut in work in progress on purpose.
+fn superseded_by(newest: Version, shot_needs: [Need], versions: [Version]) -> List<VersionNumber> {
+  cut_in = Set.of(shot_needs.filter_map(need => need.shot.version)).keys().sorted()
+  cut_in.filter(
+    number => number < newest.number
+      or versions.any(
+        version => version.number == number and not status.is_candidate(version, newest.plate)
+      )
+  )
 }

@@ -41,3 +41,25 @@ test "with mixed plates, nothing is ordered, and work on either goes on" {
   expect mixed.needed.map(((plate, frames)) => "{plate} {frames}") == ["A 1..10", "B 1..10"]
   expect mixed.pause.map(each => each.id) == ["c"]
 }
+
+// What should be replaced, if the cut has this version of the shot.
+fn superseded_with(cut_in: VersionNumber?) -> List<VersionNumber> {
+  versions = [
+    version(1, :approved, 0, 99),
+    version(2, :approved, 0, 99),
+    version(3, :pending, 0, 99),
+    version(4, :rejected, 0, 99),
+    version(5, :approved, 0, 99, "B"),
+  ]
+  whole = film([("reel1", [clip(:shot(Shot { id: "S", plate: "A", version: cut_in }), 0, 10, 20)])])
+  of_film(whole, work_on_s(versions, []), 8)[0].superseded
+}
+
+test superseded_with {
+  none => []
+  1    => [1]
+  2    => []
+  3    => []
+  4    => [4]
+  5    => [5]
+}
