@@ -9,6 +9,7 @@ import web
 import ./cut { Name }
 import ./editorial
 import ./report { Report }
+import ./report_json
 import ./review
 import ./timing { Count }
 import ./vendor
@@ -19,6 +20,7 @@ data Options {
   film: Name,
   revision: Name = "latest",  // the revision of the edit to check
   spares: Count = 8,          // the spare frames needed at each end of a shot
+  json: Bool,                 // print the report as JSON
 }
 
 Options is cli.Cli {
@@ -63,9 +65,8 @@ fn main() -> u8 {
   options = cli.read<Options>("cutcheck") catch e { return cli.report(e) }
   (edit_api, vendor_api) = connect() catch e { return io.report(2, "cutcheck: {e}") }
   found = check_film(edit_api, vendor_api, options) catch e { return io.report(1, "cutcheck: {e}") }
-  io.write_stdout(found.to_text()) catch e {
-    return io.report(1, "cutcheck: the report was lost: {e}")
-  }
+  output = if options.json { report_json.encode(found) } else { found.to_text() }
+  io.write_stdout(output) catch e { return io.report(1, "cutcheck: the report was lost: {e}") }
 
   0
 }

@@ -179,6 +179,34 @@ test "it reports usable versions, frames to order and work to pause" {
   })
 }
 
+test "--json has the same findings" {
+  with_servers(() => {
+    run = run_command("tide --json")
+    expect run.stdout.starts_with(
+      `{"film":"tide","revision":"r7","reels":["reel1","reel2"],"spares":8,"shots":[`
+    )
+    document = json.parse(run.stdout)
+    shots = document.at("shots")
+    expect shots.item(0).json()
+      == `{"shot":"dock","status":"ready","reels":["reel1"],`
+        + `"needed":[{"plate":"A","frames":[{"first":1001,"last":1040}]}],`
+        + `"usable_versions":[2,1],"superseded_versions":[1],"base_version":2,`
+        + `"missing":[],"order":[],"resume_jobs":[],"pause_jobs":["j5"]}`
+    expect shots.item(3).at("resume_jobs").json() == `["j4"]`
+    expect shots.item(4).json()
+      == `{"shot":"wave","status":"too_short","reels":["reel1"],`
+        + `"needed":[{"plate":"A","frames":[{"first":1001,"last":1071}]}],`
+        + `"usable_versions":[],"superseded_versions":[],"base_version":1,`
+        + `"missing":[{"first":1001,"last":1008},{"first":1061,"last":1071}],`
+        + `"order":[{"first":1001,"last":1008},{"first":1066,"last":1071}],`
+        + `"resume_jobs":[],"pause_jobs":[]}`
+    expect shots.item(5).json()
+      == `{"shot":"whale","status":"unneeded","reels":[],"needed":[],`
+        + `"usable_versions":[],"superseded_versions":[],"base_version":null,`
+        + `"missing":[],"order":[],"resume_jobs":[],"pause_jobs":["j2"]}`
+  })
+}
+
 test "one more spare makes a ready shot too short, and keeps its extension going" {
   with_servers(() => {
     run = run_command("tide --spares 9")
