@@ -1,0 +1,174 @@
+#!/usr/bin/env python3
+# Checks the built program's report on a generated feature film against a plain model, which keeps
+# every frame in a set. An argument multiplies the film's size.
+import collections
+import fractions
+import json
+import math
+import os
+import pathlib
+import random
+import sys
+import time
+
+sys.dont_write_bytecode = True
+sys.path.insert(0, str(pathlib.Path(__file__).resolve().parent.parent / "demo"))
+import servers
+
+SCALE = int(sys.argv[1]) if len(sys.argv) > 1 else 1
+SHOTS, SCENES, REELS, SPARES = 5000 * SCALE, 300 * SCALE, 10, 8
+SPEEDS = [(1, 1)] * 12 + [(2, 1), (3, 2), (1, 2), (1001, 1000), (-1, 1), (-5, 3), (0, 1)]
+rng = random.Random(1)
+
+# ## The film
+
+
+def any_plate(share_of_b):
+    return "B" if rng.random() < share_of_b else "A"
+
+
+def clip(source, at, length, source_start):
+    frames, per = rng.choice(SPEEDS)
+    timing = {"at": at, "length": length, "source_start": source_start, "speed": {"frames": frames, "per": per}}
+    return {"source": source, "timing": timing}
+
+
+def sequence(shot_count, nested):
+    clips = []
+    for i in range(shot_count):
+        source = {"type": "shot", "id": f"s{rng.randrange(SHOTS)}", "plate": any_plate(0.02)}
+        clips.append(clip(source, i * 30, rng.randint(1, 40), rng.randint(1001, 1060)))
+    for name in nested:
+        source = {"type": "sequence", "id": name}
+        clips.append(clip(source, rng.randrange(200), rng.randint(1, 300), rng.randrange(100)))
+    return clips
+
+
+def any_frames():
+    starts = [rng.randint(950, 1060) for _ in range(rng.randint(1, 2))]
+    return [{"first": first, "last": first + rng.randint(0, 160)} for first in starts]
+
+
+sequences = {}
+for i in range(SCENES):
+    sequences[f"scene{i}"] = sequence(10, [f"scene{rng.randrange(i)}"] if i % 2 else [])
+reels = [f"reel{i}" for i in range(REELS)]
+for i, reel in enumerate(reels):
+    sequences[reel] = sequence(SHOTS // REELS, [f"scene{n}" for n in range(i, SCENES, REELS)])
+
+jobs, deliveries, approvals = [], [], []
+for shot in (f"s{i}" for i in range(SHOTS)):
+    for version in range(rng.randrange(8)):
+        deliveries.append({"shot": shot, "version": version, "plate": any_plate(0.2), "frames": any_frames()})
+        for _ in range(rng.randrange(3)):
+            decision = rng.choice(["approved", "rejected"])
+            approvals.append({"id": len(approvals), "shot": shot, "version": version, "decision": decision})
+    for _ in range(rng.randrange(3)):
+        state = rng.choice(["active", "paused", "closed"])
+        jobs.append({"id": f"j{len(jobs)}", "shot": shot, "plate": any_plate(0.2), "frames": any_frames(), "state": state})
+
+standing = {(each["shot"], each["version"]): each["decision"] for each in approvals}
+rng.shuffle(approvals)
+rng.shuffle(deliveries)
+
+# ## The model
+
+needed = collections.defaultdict(lambda: collections.defaultdict(set))
+
+
+def play(name, window, reach):
+    for each in sequences[name]:
+        source, timing = each["source"], each["timing"]
+        speed = fractions.Fraction(timing["speed"]["frames"], timing["speed"]["per"])
+        offsets = [n for n in range(timing["length"]) if window is None or timing["at"] + n in window]
+        shown = [timing["source_start"] + math.trunc(n * speed) for n in offsets]
+        if not shown:
+            continue
+        inner_reach = math.ceil(reach * abs(speed))
+        if source["type"] == "sequence":
+            play(source["id"], range(min(shown), max(shown) + 1), inner_reach)
+        else:
+            margin = max(inner_reach, SPARES)
+            needed[source["id"]][source["plate"]].update(range(min(shown) - margin, max(shown) + margin + 1))
+
+
+def frames_in(spans):
+    return {frame for span in spans for frame in range(span["first"], span["last"] + 1)}
+
+
+def by_shot(items):
+    groups = collections.defaultdict(list)
+    for item in items:
+        groups[item["shot"]].append(item)
+    return groups
+
+
+def check(entry, versions, shot_jobs):
+    shot = entry["shot"]
+    plates = needed[shot]
+    assert {each["plate"]: frames_in(each["frames"]) for each in entry["needed"]} == plates, entry
+    active = [job for job in shot_jobs if job["state"] == "active"]
+    pause = [job["id"] for job in active if not frames_in(job["frames"]) & plates.get(job["plate"], set())]
+    assert entry["pause_jobs"] == pause, entry
+    if len(plates) != 1:
+        assert entry["status"] == ("mixed_plates" if plates else "unneeded"), entry
+        assert entry["usable_versions"] == entry["order"] == entry["resume_jobs"] == [], entry
+        return
+
+    [(plate, wanted)] = plates.items()
+    of_plate = {each["version"]: frames_in(each["frames"]) for each in versions if each["plate"] == plate}
+    alive = {number: has for number, has in of_plate.items() if standing.get((shot, number)) != "rejected"}
+    whole = [number for number, has in alive.items() if wanted <= has]
+    usable = sorted((number for number in whole if standing.get((shot, number)) == "approved"), reverse=True)
+    reasons = [(usable, "ready"), (whole, "awaiting_approval"), (alive, "too_short"), (of_plate, "rejected"),
+               (versions, "outdated"), (True, "not_delivered")]
+    assert entry["status"] == next(status for found, status in reasons if found), entry
+    assert entry["usable_versions"] == usable, entry
+
+    def in_jobs(state):
+        return {job["id"]: frames_in(job["frames"]) for job in shot_jobs if (job["plate"], job["state"]) == (plate, state)}
+
+    missing = wanted - (alive[entry["base_version"]] if alive else set())
+    stalled = missing.difference(*in_jobs("active").values())
+    order = stalled.difference(*in_jobs("paused").values())
+    assert frames_in(entry["missing"]) == missing and frames_in(entry["order"]) == order, entry
+    assert entry["resume_jobs"] == [job for job, has in in_jobs("paused").items() if has & stalled], entry
+    for has in alive.values():
+        assert len(order) <= len(wanted.difference(has, *in_jobs("active").values(), *in_jobs("paused").values())), entry
+
+
+# ## The run
+
+film = {"name": "epic", "revision": "r1", "reels": reels, "sequences": sequences,
+        "jobs": jobs, "deliveries": deliveries, "approvals": approvals}
+
+
+def report(*options):
+    command = [os.environ["PROGRAM"], "epic", *options]
+    return servers.run(film, command, page_size=200, check=True, capture_output=True, text=True).stdout
+
+
+started = time.monotonic()
+printed = report("--json")
+print(f"{SHOTS} shots and {len(deliveries)} deliveries took {time.monotonic() - started:.1f} s")
+
+for reel in reels:
+    play(reel, None, SPARES)
+entries, versions_of, jobs_of = json.loads(printed)["shots"], by_shot(deliveries), by_shot(jobs)
+assert [entry["shot"] for entry in entries] == sorted({*needed, *versions_of, *jobs_of})
+for entry in entries:
+    check(entry, versions_of[entry["shot"]], jobs_of[entry["shot"]])
+
+statuses = collections.Counter(entry["status"] for entry in entries)
+assert len(statuses) == 8, statuses
+assert f", {statuses['ready']} ready, {statuses['unneeded']} unneeded\n" in report()
+
+# Every clip moves to a new place in any reel, and no order changes.
+moved = [each for reel in reels for each in sequences[reel]]
+rng.shuffle(moved)
+for each in moved:
+    each["timing"]["at"] = rng.randrange(200_000)
+for i, reel in enumerate(reels):
+    sequences[reel] = moved[i::REELS]
+for before, after in zip(entries, json.loads(report("--json"))["shots"], strict=True):
+    assert {**before, "reels": None} == {**after, "reels": None}, (before, after)
