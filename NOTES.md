@@ -9,8 +9,8 @@ SPEC.md is a short brief, so these are decisions that the owner may want to chan
 - **How many spares does a sped-up shot need?** Here, enough to lengthen the shot by that many
   frames *of the film*, so 8 spares at double speed are 16 source frames. A slowed or frozen shot
   still gets 8. If the vendor's contract counts source frames, this orders more than it allows.
-- **Does a sped-up shot need the frames that it skips?** Here it does, from the first frame shown to
-  the last. Otherwise a nudge inside a sped-up sequence would create a new order.
+- **Does a sped-up shot need the frames that it skips?** Here it does, so 20 frames at double speed
+  need 40. Otherwise a move inside a sped-up sequence would create a new order.
 - **What if the spares run past the end of the plate?** Neither server says how long a plate is, so
   they're still needed, even if their numbers are below zero.
 

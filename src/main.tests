@@ -144,13 +144,13 @@ const full_report = """
     gull   outdated           -       reel1  1001..1026 of B
     mast   awaiting approval  -       reel2  1001..1026 of A
     reef   not delivered      -       reel2  1001..1026 of A
-    wave   too short          -       reel1  1001..1071 of A
+    wave   too short          -       reel1  1001..1072 of A
     whale  unneeded           -       -      -
 
   To order
     Shot  Plate  As               Count  Frames
     gull  B      new version      26     1001..1026
-    wave  A      extension of v1  14     1001..1008, 1066..1071
+    wave  A      extension of v1  15     1001..1008, 1066..1072
 
   Already on order
     Shot  Plate  As               Count  Frames
@@ -195,10 +195,10 @@ test "--json has the same findings" {
     expect shots.item(3).at("resume_jobs").json() == `["j4"]`
     expect shots.item(4).json()
       == `{"shot":"wave","status":"too_short","reels":["reel1"],`
-        + `"needed":[{"plate":"A","frames":[{"first":1001,"last":1071}]}],`
+        + `"needed":[{"plate":"A","frames":[{"first":1001,"last":1072}]}],`
         + `"usable_versions":[],"superseded_versions":[],"base_version":1,`
-        + `"missing":[{"first":1001,"last":1008},{"first":1061,"last":1071}],`
-        + `"order":[{"first":1001,"last":1008},{"first":1066,"last":1071}],`
+        + `"missing":[{"first":1001,"last":1008},{"first":1061,"last":1072}],`
+        + `"order":[{"first":1001,"last":1008},{"first":1066,"last":1072}],`
         + `"resume_jobs":[],"pause_jobs":[]}`
     expect shots.item(5).json()
       == `{"shot":"whale","status":"unneeded","reels":[],"needed":[],`
@@ -282,7 +282,7 @@ test "a job that's delivered during the run is never ordered again" {
     Peers.calls_until_delivery = each(0..8)
     run = run_command("tide")
     expect run.exit_code == 0
-    expect run.stdout.contains("14     1001..1008, 1066..1071\n")
+    expect run.stdout.contains("15     1001..1008, 1066..1072\n")
   })
 }
 

@@ -35,13 +35,13 @@ fn needed_at_speeds(outer: Frame, inner: Frame) -> Text {
 
 test needed_at_speeds {
   2, 2  => "993..1018"
-  2, 4  => "985..1035"
-  4, 2  => "985..1035"
-  4, 6  => "953..1103"
+  2, 4  => "985..1036"
+  4, 2  => "985..1036"
+  4, 6  => "953..1108"
   4, 1  => "993..1018"
   2, 1  => "993..1013"
-  0, 4  => "993..1009"
-  2, -4 => "967..1017"
+  0, 4  => "993..1010"
+  2, -4 => "966..1017"
 }
 
 test "spares that leave the frame numbers are refused, and not cut short" {
@@ -68,18 +68,17 @@ test "sequences that double at every level don't take forever" {
 fn play(whole: Cut, sequence: Str, window: [Int], id: Str, edit seen: List<Span>) {
   for each_clip in whole.sequences[sequence] {
     timing = each_clip.timing
-    var shown = List<Int>(), position = timing.source_start, progress = 0
+    var passed = List<Int>(), position = timing.source_start, progress = 0
     for frame in timing.at..timing.at + timing.length {
-      if window.has(frame) { shown.push(position) }
+      if window.has(frame) { passed.push(position) }
       progress += timing.speed.frames.abs()
       while progress >= timing.speed.per {
+        if window.has(frame) { passed.push_unique(position) }
         progress -= timing.speed.per
         position += timing.speed.frames.sign()
       }
     }
 
-    var passed = List<Int>()
-    for frame in (shown.min() else continue)..=(shown.max() else continue) { passed.push(frame) }
     match each_clip.source {
       :sequence(inner) => play(whole, inner.id, passed, id, edit seen)
       :shot(found) => if found.id == id {
@@ -132,4 +131,19 @@ test "moving clips never changes what's needed" (
   for letter in Letter.all {
     expect needed(after, letter.name, spares) == needed(before, letter.name, spares)
   }
+}
+
+test "swapping two shots inside a sped-up sequence doesn't change what's needed" {
+  (start, frames) = each((0, 2), (0, 4), (39, -2))
+  reel = [clip(nested("scene"), 0, 40 / frames.abs(), start, frames)]
+  before = film([
+    ("reel1", copy reel),
+    ("scene", [clip(shot("S"), 0, 20, 1001), clip(shot("T"), 20, 20, 1001)]),
+  ])
+  after = film([
+    ("reel1", copy reel),
+    ("scene", [clip(shot("T"), 0, 20, 1001), clip(shot("S"), 20, 20, 1001)]),
+  ])
+  expect needed(after, "S", 8) == needed(before, "S", 8)
+  expect needed(after, "T", 8) == needed(before, "T", 8)
 }

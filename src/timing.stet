@@ -15,8 +15,7 @@ pub const normal_speed = Speed { frames: 1, per: 1 }
 // A clip starts at frame `at` of its sequence, where it shows frame `source_start` of its source.
 pub data Timing { at: Frame, length: Length, source_start: Frame, speed: Speed = normal_speed }
   where is_frame(at + length - 1), "ends past the last frame number",
-    is_frame(source_start + (length - 1) * speed.frames / speed.per),
-    "plays past the last frame number"
+    is_frame(source_start + speed.last_used(length - 1)), "plays past the last frame number"
 
 pub Timing is Json
 
@@ -29,17 +28,24 @@ pub spec fn Timing.shown_at(self, frame: Int) -> Int {
   @source_start + (frame - @at) * @speed.frames / @speed.per
 }
 
-// Returns the source frames that play during this part of the sequence, from the first that's shown
-// to the last, or none if the clip is outside it.
+// A frame of the sequence uses the source frame that it shows, and any that are skipped before the
+// next. So 20 frames at double speed use all of 40, and no shot loses a frame by being last.
+pub spec fn Timing.is_used_at(self, frame: Int, source_frame: Int) -> Bool {
+  source_frame == @shown_at(frame)
+    or @shown_at(frame) < source_frame < @shown_at(frame + 1)
+    or @shown_at(frame) > source_frame > @shown_at(frame + 1)
+}
+
+// Returns the source frames that this part of the sequence uses, or none if the clip is outside it.
 pub fn Timing.source_span(self, window: Span) -> Span? {
   claim every frame in window.first..=window.last {
     if @is_playing(frame) { result is some(span) and span.has(@shown_at(frame)) }
   }
 
-  // The span is no longer than it has to be, since both of its ends are shown.
+  // The span is no longer than it has to be, since both of its ends are used.
   claim if result is some(span) {
     every end in [span.first, span.last] {
-      any frame in window.first..=window.last { @is_playing(frame) and @shown_at(frame) == end }
+      any frame in window.first..=window.last { @is_playing(frame) and @is_used_at(frame, end) }
     }
   }
 
@@ -47,21 +53,28 @@ pub fn Timing.source_span(self, window: Span) -> Span? {
   last_offset = min(window.last - @at, @length - 1)
   if first_offset > last_offset { return none }
 
-  start = @source_frame(first_offset)
-  end = @source_frame(last_offset)
+  start = @source_start + @speed.shown_after(first_offset)
+  end = @source_start + @speed.last_used(last_offset)
   prove every frame in @at + first_offset..=@at + last_offset {
     min(start, end) <= @shown_at(frame) <= max(start, end)
   } by {
-    plays_one_way(self, @at + first_offset, frame, @at + last_offset)
+    plays_one_way(self, @at + first_offset, frame)
+    plays_one_way(self, frame, @at + last_offset)
+    plays_one_way(self, @at + last_offset, @at + last_offset + 1)
   }
 
-  prove @is_playing(@at + first_offset) and @shown_at(@at + first_offset) == start
-  prove @is_playing(@at + last_offset) and @shown_at(@at + last_offset) == end
+  prove @is_playing(@at + first_offset) and @is_used_at(@at + first_offset, start)
+  prove @is_playing(@at + last_offset) and @is_used_at(@at + last_offset, end)
   Span { first: min(start, end), last: max(start, end) }
 }
 
-fn Timing.source_frame(self, offset: Count) -> Frame {
-  @source_start + offset * @speed.frames / @speed.per
+// These two count from the start of the clip, and from the start of its source.
+fn Speed.shown_after(self, offset: Count) -> Int { offset * @frames / @per }
+
+fn Speed.last_used(self, offset: Count) -> Int {
+  shown = @shown_after(offset)
+  next = @shown_after(offset + 1)
+  if next > shown { next - 1 } else if next < shown { next + 1 } else { shown }
 }
 
 // Returns how many source frames it takes to play on for this many frames of the sequence.
@@ -81,8 +94,8 @@ pub proof fn position_is_ignored(clip: Timing, moved: Timing, window: Span) {
   claim moved.source_span(window) == clip.source_span(window)
 }
 
-proof fn plays_one_way(clip: Timing, early: Int, middle: Int, late: Int) {
-  require clip.at <= early <= middle <= late
-  claim clip.shown_at(early) <= clip.shown_at(middle) <= clip.shown_at(late)
-    or clip.shown_at(early) >= clip.shown_at(middle) >= clip.shown_at(late)
+proof fn plays_one_way(clip: Timing, early: Int, late: Int) {
+  require clip.at <= early <= late
+  claim if clip.speed.frames >= 0 { clip.shown_at(early) <= clip.shown_at(late) }
+  claim if clip.speed.frames <= 0 { clip.shown_at(early) >= clip.shown_at(late) }
 }

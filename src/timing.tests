@@ -12,14 +12,14 @@ test played {
   1, 1, 109, 500  => (1010, 1010)
   1, 1, 0, 99     => none
   1, 1, 110, 500  => none
-  2, 1, 0, 500    => (1001, 1019)
-  3, 2, 0, 500    => (1001, 1014)
-  3, 2, 101, 103  => (1002, 1005)
+  2, 1, 0, 500    => (1001, 1020)
+  3, 2, 0, 500    => (1001, 1015)
+  3, 2, 101, 103  => (1002, 1006)
   1, 2, 0, 500    => (1001, 1005)
   0, 1, 0, 500    => (1001, 1001)
   -1, 1, 0, 500   => (992, 1001)
   -1, 2, 0, 500   => (997, 1001)
-  -2, 1, 102, 104 => (993, 997)
+  -2, 1, 102, 104 => (992, 997)
 }
 
 test "a clip that leaves the frame numbers is refused" {

@@ -5,7 +5,7 @@ servers="$(dirname "$0")/../demo/servers.py"
 
 python3 "$servers" "$PROGRAM" tide > report.txt
 grep -qx '1 outdated, 1 too short, 1 ready, 1 unneeded' report.txt
-grep -q 'wave  A002   extension of v1  19     1001..1008, 1061..1071$' report.txt
+grep -q 'wave  A002   extension of v1  20     1001..1008, 1061..1072$' report.txt
 grep -q "j1   whale  A003   1001..1066  the shot isn't in the cut$" report.txt
 
 status=0

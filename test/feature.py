@@ -81,15 +81,18 @@ def play(name, window, reach):
         source, timing = each["source"], each["timing"]
         speed = fractions.Fraction(timing["speed"]["frames"], timing["speed"]["per"])
         offsets = [n for n in range(timing["length"]) if window is None or timing["at"] + n in window]
-        shown = [timing["source_start"] + math.trunc(n * speed) for n in offsets]
-        if not shown:
+        used = set()
+        for n in offsets:
+            shown, following = (timing["source_start"] + math.trunc(k * speed) for k in (n, n + 1))
+            used.update([shown], range(shown, following, -1 if speed < 0 else 1))
+        if not used:
             continue
         inner_reach = math.ceil(reach * abs(speed))
         if source["type"] == "sequence":
-            play(source["id"], range(min(shown), max(shown) + 1), inner_reach)
+            play(source["id"], used, inner_reach)
         else:
             margin = max(inner_reach, SPARES)
-            needed[source["id"]][source["plate"]].update(range(min(shown) - margin, max(shown) + margin + 1))
+            needed[source["id"]][source["plate"]].update(range(min(used) - margin, max(used) + margin + 1))
 
 
 def frames_in(spans):
