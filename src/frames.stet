@@ -64,14 +64,14 @@ fn Span.without(self, holes: Frames) -> List<Span> {
   }
 
   var pieces = List<Span>(), first = @first
-  for at, hole in holes.spans {
+  for at in holes.spans.partition_point(hole => hole.last < @first)..holes.spans.size {
     invariant @first <= first <= @last
     invariant every done in holes.spans[..at] { done.last < first }
     invariant every frame: Int {
       is_among(frame, pieces) == (@first <= frame < first and not holes.has(frame))
     }
 
-    if hole.last < first { continue }
+    hole = holes.spans[at]
     if hole.first > @last { break }
     if first < hole.first { pieces.push(Span { first, last: hole.first - 1 }) }
     if hole.last >= @last { return pieces }
@@ -90,6 +90,7 @@ pub fn Frames.covers(self, other: Frames) -> Bool {
   other.without(self).is_empty()
 }
 
+// This is quickest if `self` has the fewer spans.
 pub fn Frames.overlaps(self, other: Frames) -> Bool {
   claim result == any frame: Int { @has(frame) and other.has(frame) }
 

@@ -45,3 +45,8 @@ test "agrees with plain sets of numbers" (left: Ends, right: Ends) {
   expect b.covers(a) == difference.is_empty()
   expect a.overlaps(b) == numbers_between(left).has_any(numbers_between(right))
 }
+
+test "sets with many gaps are compared quickly" {
+  even = Frames.of(List.filled_by(100_000, i => span(Frame(i * 2), Frame(i * 2))))
+  expect even.covers(even)
+}

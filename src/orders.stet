@@ -68,7 +68,7 @@ pub fn jobs_to_resume(plate: Name, missing: Frames, jobs: [Job]) -> List<Job> {
   active = frames_of(jobs.filter(job => job.plate == plate and job.state is :active))
   stalled = missing.without(active)
   jobs.filter(
-    job => job.plate == plate and job.state is :paused and stalled.overlaps(Frames.of(job.frames))
+    job => job.plate == plate and job.state is :paused and Frames.of(job.frames).overlaps(stalled)
   )
 }
 
@@ -90,6 +90,6 @@ pub fn jobs_to_pause(needs: [Need], jobs: [Job]) -> List<Job> {
 
   jobs.filter(
     job => job.state is :active
-      and not frames_wanted(job.plate, needs).overlaps(Frames.of(job.frames))
+      and not Frames.of(job.frames).overlaps(frames_wanted(job.plate, needs))
   )
 }
