@@ -21,3 +21,25 @@ SPEC.md is a short brief, so these are decisions that the owner may want to chan
 4. Every frame that the film shows is counted as needed, however it's nested or sped up.
 5. An order has every frame that's still missing, and none that I don't need or that's on order.
 6. I'm never told to pause work on a frame that the cut needs.
+
+## Other rules
+- Every clip counts, even one that another track hides. The edit server leaves out disabled clips.
+- A shot that's wholly outside the used part of a nested sequence is unneeded, even if it's within
+  the spares of that part's end. Moving a shot across that end trims it, so it can change an order.
+- Frames between two uses of a shot aren't needed, apart from the spares.
+- Frames from two versions are never put together. An order extends the version that leaves least to
+  order, then least to wait for, then an approved one, then the newest. It never extends one that's
+  rejected or outdated.
+- Frames in a paused job aren't ordered again. The job is listed to resume, unless active jobs have
+  those frames too. Frames in a closed job count only once they're delivered.
+- A job goes on if the cut needs any of its frames, even if the shot is ready.
+- If two reviews of a version have the same id, a rejection wins. A review of a version that wasn't
+  delivered is ignored.
+- A ready shot is listed to update if the edit shows a version that's older than the newest usable
+  one, or that's rejected or outdated. Any other newer version is left alone.
+- The run fails if a revision has no reels, a sequence is nested in itself, a clip's type is unknown,
+  a job has no frames, or a job or version is listed twice with different details. An exact repeat
+  counts once.
+- Names are compared exactly. Frame numbers, with their spares, have to fit in 32 signed bits, and one
+  response in 16 MB, which is over 100,000 clips.
+- A call has 30 seconds, and is tried up to four times if it's lost or gets 429, 500, 502, 503 or 504.
