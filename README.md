@@ -88,7 +88,8 @@ These hold for any cut, and any versions and jobs of a shot:
 - That moving shots between reels and sequences changes no order, that nothing extra is counted as
   needed, and the skipped frames and extra spares of a sped-up shot.
 - The calls to both servers, including paging, failures, and taking the list of reels from the answer.
-- Sorting the vendor's lists by shot and version, and that every shot is listed in the report.
+- Sorting the vendor's lists by shot and version, giving each rule the right shot's records, and that
+  every shot is listed in the report.
 - Why a shot isn't ready, which version to extend, which jobs to resume, what to update in the edit,
   and the text and JSON that are printed.
 

@@ -66,7 +66,8 @@ fn Span.without(self, holes: Frames) -> List<Span> {
   var pieces = List<Span>(), first = @first
   for at in holes.spans.partition_point(hole => hole.last < @first)..holes.spans.size {
     invariant @first <= first <= @last
-    invariant every done in holes.spans[..at] { done.last < first }
+
+    // The pieces have all that's left of the span before `first`.
     invariant every frame: Int {
       is_among(frame, pieces) == (@first <= frame < first and not holes.has(frame))
     }

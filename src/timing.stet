@@ -55,6 +55,8 @@ pub fn Timing.source_span(self, window: Span) -> Span? {
 
   start = @source_start + @speed.shown_after(first_offset)
   end = @source_start + @speed.last_used(last_offset)
+
+  // A clip never turns around, so all that it shows lies between its two ends.
   prove every frame in @at + first_offset..=@at + last_offset {
     min(start, end) <= @shown_at(frame) <= max(start, end)
   } by {
