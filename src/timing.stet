@@ -36,17 +36,20 @@ pub spec fn Timing.is_used_at(self, frame: Int, source_frame: Int) -> Bool {
     or @shown_at(frame) > source_frame > @shown_at(frame + 1)
 }
 
+pub spec fn Timing.is_used_during(self, first: Int, last: Int, source_frame: Int) -> Bool {
+  any frame in first..=last { @is_playing(frame) and @is_used_at(frame, source_frame) }
+}
+
 // Returns the source frames that this part of the sequence uses, or none if the clip is outside it.
 pub fn Timing.source_span(self, window: Span) -> Span? {
   claim every frame in window.first..=window.last {
     if @is_playing(frame) { result is some(span) and span.has(@shown_at(frame)) }
   }
 
-  // The span is no longer than it has to be, since both of its ends are used.
-  claim if result is some(span) {
-    every end in [span.first, span.last] {
-      any frame in window.first..=window.last { @is_playing(frame) and @is_used_at(frame, end) }
-    }
+  // The span has every source frame that's used during the window, and no other.
+  claim every source_frame: Int {
+    (result is some(span) and span.has(source_frame))
+      == @is_used_during(window.first, window.last, source_frame)
   }
 
   first_offset = max(window.first - @at, 0)
@@ -56,17 +59,14 @@ pub fn Timing.source_span(self, window: Span) -> Span? {
   start = @source_start + @speed.shown_after(first_offset)
   end = @source_start + @speed.last_used(last_offset)
 
-  // A clip never turns around, so all that it shows lies between its two ends.
-  prove every frame in @at + first_offset..=@at + last_offset {
-    min(start, end) <= @shown_at(frame) <= max(start, end)
+  // A clip never turns around or leaves a gap, so it uses just what lies between its two ends.
+  prove every source_frame: Int {
+    @is_used_during(@at + first_offset, @at + last_offset, source_frame)
+      == (min(start, end) <= source_frame <= max(start, end))
   } by {
-    plays_one_way(self, @at + first_offset, frame)
-    plays_one_way(self, frame, @at + last_offset)
-    plays_one_way(self, @at + last_offset, @at + last_offset + 1)
+    uses_one_run(self, @at + first_offset, @at + last_offset, source_frame)
   }
 
-  prove @is_playing(@at + first_offset) and @is_used_at(@at + first_offset, start)
-  prove @is_playing(@at + last_offset) and @is_used_at(@at + last_offset, end)
   Span { first: min(start, end), last: max(start, end) }
 }
 
@@ -94,6 +94,26 @@ pub proof fn position_is_ignored(clip: Timing, moved: Timing, window: Span) {
   require window.has(clip.at), window.has(clip.at + clip.length - 1)
   require window.has(moved.at), window.has(moved.at + moved.length - 1)
   claim moved.source_span(window) == clip.source_span(window)
+}
+
+proof fn uses_one_run(clip: Timing, first: Int, last: Int, source_frame: Int) {
+  require clip.at <= first <= last < clip.at + clip.length
+  claim clip.is_used_during(first, last, source_frame)
+    == (source_frame == clip.shown_at(first)
+      or clip.shown_at(first) < source_frame < clip.shown_at(last + 1)
+      or clip.shown_at(first) > source_frame > clip.shown_at(last + 1)
+      or source_frame == clip.shown_at(last))
+  claim clip.shown_at(first) <= clip.shown_at(last) <= clip.shown_at(last + 1)
+    or clip.shown_at(first) >= clip.shown_at(last) >= clip.shown_at(last + 1)
+  decreases last - first
+
+  plays_one_way(clip, first, last)
+  plays_one_way(clip, last, last + 1)
+  if first < last {
+    uses_one_run(clip, first, last - 1, source_frame)
+    prove clip.is_used_during(first, last, source_frame)
+      == (clip.is_used_during(first, last - 1, source_frame) or clip.is_used_at(last, source_frame))
+  }
 }
 
 proof fn plays_one_way(clip: Timing, early: Int, late: Int) {
