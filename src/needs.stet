@@ -1,6 +1,9 @@
 // Expands a cut's nested sequences, to find the frames of each shot that the film needs.
+part proofs/needs
+
 import ./cut { Clip, Cut, Name, Nested, Shot, Source }
 import ./frames { Frame, Span }
+import ./playback { SourceFrame, Trail, film_needs, is_trail, is_used, leads_to, plays, reel_needs }
 import ./timing { Count }
 
 // One place where a shot is used. `span` has the frames that play there, and the spares.
@@ -57,7 +60,19 @@ pub spec fn misses_nothing(needs: [Need], film: Cut, reel: Name, spares: Int) ->
   }
 }
 
+pub spec fn has_frame(needs: [Need], shot: Shot, frame: Int) -> Bool {
+  any need in needs { need.shot == shot and need.span.has(frame) }
+}
+
 pub fn find(film: Cut, spares: Count) -> List<Need> {
+  // It finds every frame that the film needs, and no other.
+  claim if succeeds {
+    every shot: Shot, frame: Int {
+      has_frame(result, shot, frame) == film_needs(film, spares, shot, frame)
+    }
+  }
+
+  // Whatever `film_needs` says, nothing that's on screen is left out.
   claim if succeeds {
     every reel in film.reels { misses_nothing(result, film, reel, spares) }
   }
@@ -65,6 +80,10 @@ pub fn find(film: Cut, spares: Count) -> List<Need> {
   var needs = List<Need>()
   for at, reel in film.reels {
     invariant every done in film.reels[..at] { misses_nothing(needs, film, done, spares) }
+    invariant every shot: Shot, frame: Int {
+      has_frame(needs, shot, frame)
+        == any done in film.reels[..at] { reel_needs(film, done, spares, shot, frame) }
+    }
 
     needs.append(find_in_reel(film, reel, spares))
   }
@@ -73,19 +92,54 @@ pub fn find(film: Cut, spares: Count) -> List<Need> {
 }
 
 fn find_in_reel(film: Cut, reel: Name, spares: Count) -> List<Need> {
+  claim if succeeds {
+    every shot: Shot, frame: Int {
+      has_frame(result, shot, frame) == reel_needs(film, reel, spares, shot, frame)
+    }
+  }
+
   claim if succeeds { misses_nothing(result, film, reel, spares) }
 
   uses = uses_in(film, reel, spares)
+  needs = with_spares(uses, reel, spares)
+
+  prove every frame: Frame, shot: Shot, shot_frame: Int, depth: Int {
+    if shows(film, :sequence(Nested { id: reel }), frame, shot, shot_frame, depth) {
+      is_played(uses, :shot(shot), shot_frame)
+    }
+  } by {
+    spec start = SourceFrame { source: :sequence(Nested { id: reel }), frame, reach: spares }
+    playback.reel_is_used(film, reel, spares, start)
+    shown_is_played(film, reel, spares, uses, start, shot, shot_frame, depth)
+  }
+
+  needs
+}
+
+fn with_spares(uses: [Use], reel: Name, spares: Count) -> List<Need> {
+  claim if succeeds {
+    every shot: Shot, frame: Int {
+      has_frame(result, shot, frame) == any used: SourceFrame {
+        is_listed(uses, used) and used.calls_for(spares, shot, frame)
+      }
+    }
+  }
+
+  claim if succeeds {
+    every shot: Shot, frame: Int {
+      if is_played(uses, :shot(shot), frame) { is_needed(result, shot, frame, spares) }
+    }
+  }
+
   var needs = List<Need>()
   for at, use in uses {
-    invariant every done in uses[..at] {
-      if done.source is :shot(shot) {
-        any need in needs {
-          need.shot == shot
-            and need.span.first <= done.span.first - spares
-            and need.span.last >= done.span.last + spares
-        }
-      }
+    invariant every shot: Shot, frame: Int {
+      has_frame(needs, shot, frame)
+        == any done in uses[..at] { done.calls_for(spares, shot, frame) }
+    }
+
+    invariant every shot: Shot, frame: Int {
+      if is_played(uses[..at], :shot(shot), frame) { is_needed(needs, shot, frame, spares) }
     }
 
     :shot(shot) = use.source else continue
@@ -97,12 +151,13 @@ fn find_in_reel(film: Cut, reel: Name, spares: Count) -> List<Need> {
     needs.push(Need { shot, reel, span: Span { first, last } })
   }
 
-  prove every frame: Frame, shot: Shot, shot_frame: Int, depth: Int {
-    if shows(film, :sequence(Nested { id: reel }), frame, shot, shot_frame, depth) {
-      is_used(uses, :shot(shot), shot_frame)
+  prove every use in uses {
+    every shot: Shot, frame: Int {
+      use.calls_for(spares, shot, frame)
+        == any used: SourceFrame { use.has(used) and used.calls_for(spares, shot, frame) }
     }
   } by {
-    shown_is_used(film, uses, :sequence(Nested { id: reel }), frame, shot, shot_frame, depth)
+    spares_surround(use, spares, shot, frame)
   }
 
   needs
@@ -112,43 +167,63 @@ fn find_in_reel(film: Cut, reel: Name, spares: Count) -> List<Need> {
 // take exponential time.
 fn uses_in(film: Cut, reel: Name, spares: Count) -> List<Use> {
   claim if succeeds {
-    result.size > 0
-      and result[0].source == :sequence(Nested { id: reel })
-      and result[0].span == whole_reel
-  }
-
-  claim if succeeds {
-    every use in result { is_expanded(film, use, result) }
+    every used: SourceFrame { is_listed(result, used) == is_used(film, reel, spares, used) }
   }
 
   var uses: List<Use> = [
     Use { source: :sequence(Nested { id: reel }), span: whole_reel, reach: spares },
   ]
+  spec start = uses[0]
+  prove every used: SourceFrame {
+    if start.has(used) { is_used(film, reel, spares, used) }
+  } by {
+    playback.reel_is_used(film, reel, spares, used)
+  }
+
   var seen = Set<Use>(), next = 0
   while next < uses.size {
+    invariant uses.has(start)
     invariant every use in seen { uses.has(use) }
-    invariant every use in uses[..next] { is_expanded(film, use, uses) }
+    invariant every use in uses { is_real(film, reel, spares, use) }
+    invariant every i in 0..next { is_expanded(film, uses[i], uses) }
 
     inside = uses_inside(film, uses[next]) else fail TooFast { reel }
-    for inner in inside {
+    proof inside_is_real(film, reel, spares, uses[next], inside)
+    spec earlier = uses
+    for at, inner in inside {
+      invariant earlier.is_prefix_of(uses)
+      invariant every use in seen { uses.has(use) }
+      invariant every use in inside[..at] { uses.has(use) }
+      invariant every use in uses { is_real(film, reel, spares, use) }
+
       if seen.add(inner) { uses.push(inner) }
+    }
+
+    proof stays_expanded(film, uses[next], inside, uses)
+    prove every i in 0..next { is_expanded(film, uses[i], uses) } by {
+      stays_expanded(film, earlier[i], earlier, uses)
     }
 
     next += 1
   }
 
+  proof all_are_listed(film, reel, spares, uses)
   uses
 }
 
 // Returns none if a reach is too large.
 fn uses_inside(film: Cut, outer: Use) -> List<Use>? {
-  claim if result is some(uses) { is_expanded(film, outer, uses) }
+  claim if result is some(uses) {
+    every inner: SourceFrame { is_listed(uses, inner) == outer.leads_to(film, inner) }
+  }
 
   var uses = List<Use>()
   :sequence(nested) = outer.source else return uses
   clips = film.sequences[nested.id]
   for at, clip in clips {
-    invariant every done in clips[..at] { is_followed(done, outer.span, uses) }
+    invariant every inner: SourceFrame {
+      is_listed(uses, inner) == any done in clips[..at] { outer.plays(done, inner) }
+    }
 
     if clip.source is :footage { continue }
     span = clip.timing.source_span(outer.span) else continue
@@ -157,57 +232,4 @@ fn uses_inside(film: Cut, outer: Use) -> List<Use>? {
   }
 
   uses
-}
-
-// ## Why nothing is missed
-
-spec fn is_used(uses: [Use], source: Source, frame: Int) -> Bool {
-  any use in uses { use.source == source and use.span.has(frame) }
-}
-
-// Whether one use has all that the clip plays during the window.
-spec fn is_followed(clip: Clip, window: Span, uses: [Use]) -> Bool {
-  clip.source is :footage or every frame in window.first..=window.last {
-    if clip.timing.is_playing(frame) { is_used(uses, clip.source, clip.timing.shown_at(frame)) }
-  }
-}
-
-spec fn is_expanded(film: Cut, outer: Use, uses: [Use]) -> Bool {
-  if outer.source is :sequence(nested) and film.sequences.has(nested.id) {
-    every clip in film.sequences[nested.id] { is_followed(clip, outer.span, uses) }
-  }
-}
-
-proof fn shown_is_used(
-  film: Cut,
-  uses: [Use],
-  source: Source,
-  frame: Int,
-  shot: Shot,
-  shot_frame: Int,
-  depth: Int,
-) {
-  require every use in uses { is_expanded(film, use, uses) }
-  claim if is_used(uses, source, frame) and shows(film, source, frame, shot, shot_frame, depth) {
-    is_used(uses, :shot(shot), shot_frame)
-  }
-
-  if depth > 0 and source is :sequence(nested) and film.sequences.has(nested.id) {
-    prove every clip in film.sequences[nested.id] {
-      if is_used(uses, clip.source, clip.timing.shown_at(frame))
-          and shows(film, clip.source, clip.timing.shown_at(frame), shot, shot_frame, depth - 1) {
-        is_used(uses, :shot(shot), shot_frame)
-      }
-    } by {
-      shown_is_used(
-        film,
-        uses,
-        clip.source,
-        clip.timing.shown_at(frame),
-        shot,
-        shot_frame,
-        depth - 1,
-      )
-    }
-  }
 }

@@ -79,9 +79,15 @@ fn Speed.last_used(self, offset: Count) -> Int {
   if next > shown { next - 1 } else if next < shown { next + 1 } else { shown }
 }
 
+// A count of the sequence's frames, as frames of the source, rounded up.
+pub spec fn Speed.scaled(self, count: Int) -> Int {
+  (count * max(@frames, -@frames) + @per - 1) / @per
+}
+
 // Returns how many source frames it takes to play on for this many frames of the sequence.
 pub fn Speed.source_frames_for(self, count: Count) -> Int {
   claim (result - 1) * @per < count * @frames.abs() <= result * @per
+  claim result == @scaled(count)
 
   (count * @frames.abs()).ceil_div(@per)
 }
