@@ -250,6 +250,14 @@ test "if any reel or nested sequence can't be read, nothing is called ready or u
   })
 }
 
+test "if the spares can't be numbered, there's no report" {
+  with_servers(() => {
+    run = run_command("tide --spares 2147483647")
+    expect run.exit_code == 1 and run.stdout == ""
+    expect run.stderr == "cutcheck: the spares for a clip in reel1 go past the last frame number\n"
+  })
+}
+
 test "if one of the vendor's lists can't be read, there's no report" {
   with_servers(() => {
     list = each("jobs", "deliveries", "approvals")

@@ -3,7 +3,9 @@ part proofs/needs
 
 import ./cut { Clip, Cut, Name, Nested, Shot, Source }
 import ./frames { Frame, Span }
-import ./playback { SourceFrame, Trail, film_needs, is_trail, is_used, leads_to, plays, reel_needs }
+import ./playback {
+  SourceFrame, Trail, film_needs, is_trail, is_used, leads_to, plays, reel_needs, reel_overflows,
+}
 import ./timing { Count }
 
 // One place where a shot is used. `span` has the frames that play there, and the spares.
@@ -77,6 +79,10 @@ pub fn find(film: Cut, spares: Count) -> List<Need> {
     every reel in film.reels { misses_nothing(result, film, reel, spares) }
   }
 
+  claim if fails {
+    any reel in film.reels { reel_overflows(film, reel, spares) }
+  }
+
   var needs = List<Need>()
   for at, reel in film.reels {
     invariant every done in film.reels[..at] { misses_nothing(needs, film, done, spares) }
@@ -99,6 +105,7 @@ fn find_in_reel(film: Cut, reel: Name, spares: Count) -> List<Need> {
   }
 
   claim if succeeds { misses_nothing(result, film, reel, spares) }
+  claim if fails { reel_overflows(film, reel, spares) }
 
   uses = uses_in(film, reel, spares)
   needs = with_spares(uses, reel, spares)
@@ -131,6 +138,10 @@ fn with_spares(uses: [Use], reel: Name, spares: Count) -> List<Need> {
     }
   }
 
+  claim if fails {
+    any used: SourceFrame { is_listed(uses, used) and used.overflows(spares) }
+  }
+
   var needs = List<Need>()
   for at, use in uses {
     invariant every shot: Shot, frame: Int {
@@ -143,6 +154,7 @@ fn with_spares(uses: [Use], reel: Name, spares: Count) -> List<Need> {
     }
 
     :shot(shot) = use.source else continue
+    prove is_listed(uses, use.at(use.span.first)) and is_listed(uses, use.at(use.span.last))
 
     // A slowed or frozen shot still gets its spares, since its speed may change again.
     margin = max(use.reach, spares)
@@ -170,6 +182,8 @@ fn uses_in(film: Cut, reel: Name, spares: Count) -> List<Use> {
     every used: SourceFrame { is_listed(result, used) == is_used(film, reel, spares, used) }
   }
 
+  claim if fails { reel_overflows(film, reel, spares) }
+
   var uses: List<Use> = [
     Use { source: :sequence(Nested { id: reel }), span: whole_reel, reach: spares },
   ]
@@ -187,8 +201,9 @@ fn uses_in(film: Cut, reel: Name, spares: Count) -> List<Use> {
     invariant every use in uses { is_real(film, reel, spares, use) }
     invariant every i in 0..next { is_expanded(film, uses[i], uses) }
 
+    proof inside_is_used(film, reel, spares, uses[next])
     inside = uses_inside(film, uses[next]) else fail TooFast { reel }
-    proof inside_is_real(film, reel, spares, uses[next], inside)
+    prove every inner in inside { is_real(film, reel, spares, inner) }
     spec earlier = uses
     for at, inner in inside {
       invariant earlier.is_prefix_of(uses)
@@ -215,6 +230,10 @@ fn uses_in(film: Cut, reel: Name, spares: Count) -> List<Use> {
 fn uses_inside(film: Cut, outer: Use) -> List<Use>? {
   claim if result is some(uses) {
     every inner: SourceFrame { is_listed(uses, inner) == outer.leads_to(film, inner) }
+  } else {
+    any inner: SourceFrame {
+      outer.leads_to(film, inner) and not playback.is_frame_number(inner.reach)
+    }
   }
 
   var uses = List<Use>()
@@ -227,6 +246,12 @@ fn uses_inside(film: Cut, outer: Use) -> List<Use>? {
 
     if clip.source is :footage { continue }
     span = clip.timing.source_span(outer.span) else continue
+    prove outer.plays(clip, SourceFrame {
+      source: clip.source,
+      frame: span.first,
+      reach: clip.timing.speed.scaled(outer.reach),
+    })
+
     reach = try Count.of(clip.timing.speed.source_frames_for(outer.reach))
     uses.push(Use { source: clip.source, span, reach })
   }

@@ -50,10 +50,12 @@ pub spec fn is_used(film: Cut, reel: Name, spares: Int, used: SourceFrame) -> Bo
   }
 }
 
+// How many spares a shot gets at each end.
+pub spec fn SourceFrame.margin(self, spares: Int) -> Int { max(@reach, spares) }
+
 // Whether `frame` is this frame of the shot, or one of its spares.
 pub spec fn SourceFrame.calls_for(self, spares: Int, shot: Shot, frame: Int) -> Bool {
-  margin = max(@reach, spares)
-  @source == :shot(shot) and @frame - margin <= frame <= @frame + margin
+  @source == :shot(shot) and @frame - @margin(spares) <= frame <= @frame + @margin(spares)
 }
 
 pub spec fn reel_needs(film: Cut, reel: Name, spares: Int, shot: Shot, frame: Int) -> Bool {
@@ -64,6 +66,18 @@ pub spec fn reel_needs(film: Cut, reel: Name, spares: Int, shot: Shot, frame: In
 
 pub spec fn film_needs(film: Cut, spares: Int, shot: Shot, frame: Int) -> Bool {
   any reel in film.reels { reel_needs(film, reel, spares, shot, frame) }
+}
+
+// Whether this frame's spares can't be counted, or numbered, in 32 bits.
+pub spec fn SourceFrame.overflows(self, spares: Int) -> Bool {
+  not is_frame_number(@reach)
+    or (@source is :shot(_)
+      and not (is_frame_number(@frame - @margin(spares))
+        and is_frame_number(@frame + @margin(spares))))
+}
+
+pub spec fn reel_overflows(film: Cut, reel: Name, spares: Int) -> Bool {
+  any used: SourceFrame { is_used(film, reel, spares, used) and used.overflows(spares) }
 }
 
 pub spec fn is_frame_number(number: Int) -> Bool { -2_147_483_648 <= number <= 2_147_483_647 }

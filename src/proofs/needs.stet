@@ -72,12 +72,9 @@ proof fn leads_by_a_frame(film: Cut, use: Use, inner: SourceFrame) {
   }
 }
 
-proof fn inside_is_real(film: Cut, reel: Name, spares: Int, use: Use, inside: [Use]) {
+proof fn inside_is_used(film: Cut, reel: Name, spares: Int, use: Use) {
   require is_real(film, reel, spares, use)
-  require every inner: SourceFrame { is_listed(inside, inner) == use.leads_to(film, inner) }
-  claim every each in inside { is_real(film, reel, spares, each) }
-
-  prove every inner: SourceFrame {
+  claim every inner: SourceFrame {
     if use.leads_to(film, inner) { is_used(film, reel, spares, inner) }
   } by {
     leads_by_a_frame(film, use, inner)
