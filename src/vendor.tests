@@ -58,4 +58,8 @@ test "lists that contradict themselves are refused" {
     page(delivery.replace("1040", "1050")),
     page(""),
   ]) == "can't use the vendor's lists: version 1 of S is listed twice, with different details"
+
+  job = `{"id":"j1","shot":"S","plate":"A","frames":[{"first":1,"last":9}],"state":"active"}`
+  expect refusal([page(job, `"2"`), page(job.replace(`"S"`, `"T"`)), page(""), page("")])
+    == "can't use the vendor's lists: job j1 is listed twice, with different details"
 }
