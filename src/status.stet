@@ -37,8 +37,14 @@ pub fn frames_wanted(plate: Name, needs: [Need]) -> Frames {
   Frames.of(needs.filter(need => need.shot.plate == plate).map(need => need.span))
 }
 
+pub spec fn is_only_plate(plate: Name, needs: [Need]) -> Bool {
+  needs.size > 0 and every need in needs { need.shot.plate == plate }
+}
+
 // Returns none if the shot isn't in the cut, or is cut from several plates.
 pub fn only_plate(needs: [Need]) -> Name? {
+  claim every plate: Name { (result == plate) == is_only_plate(plate, needs) }
+
   plate = (try needs.first()).shot.plate
   if needs.all(need => need.shot.plate == plate) { plate } else { none }
 }
@@ -58,7 +64,38 @@ pub fn usable_versions(needs: [Need], versions: [Version]) -> List<Version> {
   )
 }
 
+// What each status means, as in README.md. No two of them fit the same shot.
+pub spec fn Status.fits(self, needs: [Need], versions: [Version]) -> Bool {
+  opaque
+
+  if needs.is_empty() { return self is :unneeded }
+  plate = needs[0].shot.plate
+  if not is_only_plate(plate, needs) { return self is :mixed_plates }
+
+  is_ready = any version in versions { is_usable(version, needs) }
+  has_plate = any version in versions { version.plate == plate }
+  has_candidate = any version in versions {
+    version.plate == plate and version.standing is not :rejected
+  }
+
+  match self {
+    :unneeded | :mixed_plates => false
+    :ready => is_ready
+    :awaiting_approval => not is_ready and any version in versions {
+      version.standing is :pending and has_everything(version, needs)
+    }
+    :too_short => has_candidate and every version in versions {
+      version.standing is :rejected or not has_everything(version, needs)
+    }
+    :rejected => has_plate and not has_candidate
+    :outdated => versions.size > 0 and not has_plate
+    :not_delivered => versions.is_empty()
+  }
+}
+
 pub fn status_of(needs: [Need], versions: [Version]) -> Status {
+  claim result.fits(needs, versions)
+  claim every other: Status { other == result or not other.fits(needs, versions) }
   claim (result is :ready) == any version in versions { is_usable(version, needs) }
   claim (result is :unneeded) == needs.is_empty()
 
