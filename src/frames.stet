@@ -50,7 +50,11 @@ pub fn Frames.is_empty(self) -> Bool {
   @spans.is_empty()
 }
 
-pub fn Frames.count(self) -> Int { @spans.sum(span => span.last - span.first + 1) }
+pub fn Frames.count(self) -> Int {
+  claim result >= 0 and (result == 0) == @is_empty()
+
+  @spans.sum(span => span.last - span.first + 1)
+}
 
 pub fn Frames.without(self, other: Frames) -> Frames {
   claim every frame: Int { result.has(frame) == (@has(frame) and not other.has(frame)) }

@@ -21,38 +21,82 @@ pub spec fn is_on_order(frame: Int, plate: Name, jobs: [Job]) -> Bool {
   }
 }
 
-pub spec fn is_exact(plan: Plan, plate: Name, needs: [Need], jobs: [Job]) -> Bool {
-  every frame: Int {
+pub spec fn is_exact(plan: Plan, plate: Name, wanted: Frames, jobs: [Job]) -> Bool {
+  plan.plate == plate and every frame: Int {
     plan.missing.has(frame)
-        == (is_wanted(frame, plate, needs)
-          and not (plan.base is some(base) and base.frames.has(frame)))
+        == (wanted.has(frame) and not (plan.base is some(base) and base.frames.has(frame)))
       and plan.order.has(frame) == (plan.missing.has(frame) and not is_on_order(frame, plate, jobs))
   }
 }
 
-// Builds on the version that leaves least to order, and then least to wait for. After that, it
-// prefers one that's approved, and then the newest.
-pub fn plan(plate: Name, needs: [Need], versions: [Version], jobs: [Job]) -> Plan {
-  claim result.plate == plate and is_exact(result, plate, needs, jobs)
-  claim if result.base is some(base) {
-    versions.has(base) and base.plate == plate and base.standing is not :rejected
+// Whether it extends a version that can be used, and starts afresh only if there's none.
+pub spec fn has_sound_base(plan: Plan, versions: [Version]) -> Bool {
+  if plan.base is some(base) {
+    versions.has(base) and base.plate == plan.plate and base.standing is not :rejected
+  } else {
+    every version in versions { version.plate != plan.plate or version.standing is :rejected }
   }
+}
 
-  wanted = frames_wanted(plate, needs)
+// Whether it orders nothing when some version will do, as it is or once the open jobs are done.
+pub spec fn is_thrifty(plan: Plan, wanted: Frames, versions: [Version], jobs: [Job]) -> Bool {
+  plan.order.spans.is_empty() or every version in versions {
+    if version.plate == plan.plate and version.standing is not :rejected {
+      any frame: Int {
+        wanted.has(frame)
+          and not version.frames.has(frame)
+          and not is_on_order(frame, plan.plate, jobs)
+      }
+    }
+  }
+}
+
+// Builds on the version that leaves least to order, and then least to wait for. After that, it
+// prefers one that's approved, and then the newest. It's given just the frames that are wanted, so
+// it can't depend on where the film uses them.
+pub fn plan(plate: Name, wanted: Frames, versions: [Version], jobs: [Job]) -> Plan {
+  claim is_exact(result, plate, wanted, jobs)
+  claim has_sound_base(result, versions)
+  claim is_thrifty(result, wanted, versions, jobs)
+
   on_order = frames_of(jobs.filter(job => job.plate == plate and job.state is not :closed))
   candidates = versions.filter(version => is_candidate(version, plate))
-  base = copy candidates.min_by(version => {
-    lacking = wanted.without(version.frames)
-    (
-      lacking.without(on_order).count(),
-      lacking.count(),
-      version.standing is :pending,
-      -version.number,
-    )
-  })
+  base = copy candidates.min_by(version => cost_to_extend(version, wanted, on_order))
+  prove every version in candidates {
+    if will_do(version, wanted, on_order) { base is some(best) and will_do(best, wanted, on_order) }
+  }
 
   missing = if base is some(version) { wanted.without(version.frames) } else { wanted }
-  Plan { plate, base, missing, order: missing.without(on_order) }
+  order = missing.without(on_order)
+  prove every frame: Int { on_order.has(frame) == is_on_order(frame, plate, jobs) }
+  prove if base is some(best) and will_do(best, wanted, on_order) { order.is_empty() }
+  prove every version in versions {
+    if is_candidate(version, plate) and will_do(version, wanted, on_order) {
+      order.spans.is_empty()
+    }
+  }
+
+  Plan { plate, base, missing, order }
+}
+
+spec fn will_do(version: Version, wanted: Frames, on_order: Frames) -> Bool {
+  opaque
+
+  every frame: Int {
+    if wanted.has(frame) { version.frames.has(frame) or on_order.has(frame) }
+  }
+}
+
+fn cost_to_extend(version: Version, wanted: Frames, on_order: Frames) -> (Int, Int, Bool, Int) {
+  claim result.0 >= 0 and (result.0 == 0) == will_do(version, wanted, on_order)
+
+  lacking = wanted.without(version.frames)
+  (
+    lacking.without(on_order).count(),
+    lacking.count(),
+    version.standing is :pending,
+    -version.number,
+  )
 }
 
 fn frames_of(jobs: [Job]) -> Frames {
@@ -63,8 +107,21 @@ fn frames_of(jobs: [Job]) -> Frames {
   Frames.of(jobs.flat_map(job => job.frames))
 }
 
-// Returns the paused jobs that have a missing frame which nobody is working on.
+// Whether the job is paused, and has a missing frame which nobody is working on.
+pub spec fn is_stalled(job: Job, plate: Name, missing: Frames, jobs: [Job]) -> Bool {
+  job.plate == plate and job.state is :paused and any frame: Int {
+    is_among(frame, job.frames) and missing.has(frame) and every other in jobs {
+      if other.plate == plate and other.state is :active { not is_among(frame, other.frames) }
+    }
+  }
+}
+
 pub fn jobs_to_resume(plate: Name, missing: Frames, jobs: [Job]) -> List<Job> {
+  claim every job in result { jobs.has(job) and is_stalled(job, plate, missing, jobs) }
+  claim every job in jobs {
+    if is_stalled(job, plate, missing, jobs) { result.has(job) }
+  }
+
   active = frames_of(jobs.filter(job => job.plate == plate and job.state is :active))
   stalled = missing.without(active)
   jobs.filter(

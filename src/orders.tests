@@ -3,7 +3,7 @@ import ./work { JobState, Standing }
 
 // The version to build on and the frames to order, when the cut needs 10..39.
 fn ordered(versions: [Version], jobs: [Job]) -> (Int?, Text) {
-  made = plan("A", [need(10, 39)], versions, jobs)
+  made = plan("A", frames_wanted("A", [need(10, 39)]), versions, jobs)
   (made.base?.number, "{made.order}")
 }
 
@@ -38,7 +38,7 @@ test "once an order is placed, there's nothing more to order" (
 
   var jobs = taken.map(((state, start, extra)) => job("j", state, start, start + extra))
 
-  wanted = [need(2, 8), need(12, 20)]
+  wanted = frames_wanted("A", [need(2, 8), need(12, 20)])
   for span in plan("A", wanted, versions, jobs).order.spans {
     jobs.push(job("new", :active, span.first, span.last))
   }

@@ -84,7 +84,12 @@ fn of_shot(shot: Name, shot_needs: [Need], shot_work: ShotWork) -> ShotReview {
 
   var plan: Plan? = none, resume = List<Job>()
   if status.only_plate(shot_needs) is some(plate) {
-    made = orders.plan(plate, shot_needs, shot_work.versions, shot_work.jobs)
+    made = orders.plan(
+      plate,
+      status.frames_wanted(plate, shot_needs),
+      shot_work.versions,
+      shot_work.jobs,
+    )
     resume = orders.jobs_to_resume(plate, made.missing, shot_work.jobs)
     plan = made
   }
