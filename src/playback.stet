@@ -65,6 +65,8 @@ pub spec fn reel_needs(film: Cut, reel: Name, spares: Int, shot: Shot, frame: In
 }
 
 pub spec fn film_needs(film: Cut, spares: Int, shot: Shot, frame: Int) -> Bool {
+  opaque
+
   any reel in film.reels { reel_needs(film, reel, spares, shot, frame) }
 }
 

@@ -1,11 +1,14 @@
 // Compares a whole cut with all of the vendor's work.
+part proofs/review
+
 import ./cut { Cut, Name, Nested, Shot, VersionNumber }
 import ./frames { Frame, Frames, is_among }
 import ./needs { Need, shows }
-import ./orders { Plan }
-import ./status { Status }
+import ./orders { Plan, has_sound_base, is_exact, is_needless, is_stalled, is_thrifty }
+import ./playback { film_needs }
+import ./status { Status, is_only_plate, is_usable, is_wanted }
 import ./timing { Count }
-import ./work { Job, ShotWork, Version }
+import ./work { Job, ShotWork, Version, jobs_of, versions_of }
 
 pub data ShotReview {
   shot: Name,
@@ -17,6 +20,85 @@ pub data ShotReview {
   pause: List<Job>,
   resume: List<Job>,
   superseded: List<VersionNumber>,  // in the cut, where the newest usable version should be
+}
+
+// ## What a review has to say
+
+// Whether these needs have just the frames, of each plate, that the film needs of this shot.
+pub spec fn are_needs_of(shot_needs: [Need], film: Cut, spares: Int, id: Name) -> Bool {
+  opaque
+
+  every plate: Name, frame: Int {
+    is_wanted(frame, plate, shot_needs) == any shot: Shot {
+      shot.id == id and shot.plate == plate and film_needs(film, spares, shot, frame)
+    }
+  }
+}
+
+pub spec fn ShotReview.is_right(
+  self,
+  shot_needs: [Need],
+  versions: [Version],
+  jobs: [Job],
+) -> Bool {
+  opaque
+
+  @status.fits(shot_needs, versions)
+    and lists_needed(@needed, shot_needs)
+    and @lists_usable(shot_needs, versions)
+    and @lists_needless(shot_needs, jobs)
+    and @has_right_plan(shot_needs, versions, jobs)
+    and @lists_stalled(jobs)
+}
+
+spec fn lists_needed(needed: [(Name, Frames)], shot_needs: [Need]) -> Bool {
+  every plate: Name, frame: Int {
+    is_wanted(frame, plate, shot_needs)
+      == any listed in needed { listed.0 == plate and listed.1.has(frame) }
+  }
+}
+
+spec fn ShotReview.lists_usable(self, shot_needs: [Need], versions: [Version]) -> Bool {
+  every version in @usable { versions.has(version) and is_usable(version, shot_needs) }
+    and every version in versions {
+      if is_usable(version, shot_needs) { @usable.has(version) }
+    }
+}
+
+spec fn ShotReview.lists_needless(self, shot_needs: [Need], jobs: [Job]) -> Bool {
+  every job in @pause {
+    jobs.has(job) and job.state is :active and is_needless(job, shot_needs)
+  }
+    and every job in jobs {
+      if job.state is :active and is_needless(job, shot_needs) { @pause.has(job) }
+    }
+}
+
+spec fn ShotReview.has_right_plan(
+  self,
+  shot_needs: [Need],
+  versions: [Version],
+  jobs: [Job],
+) -> Bool {
+  plan = @plan else return every plate: Name { not is_only_plate(plate, shot_needs) }
+  is_only_plate(plan.plate, shot_needs) and any wanted: Frames {
+    every frame: Int {
+      wanted.has(frame) == is_wanted(frame, plan.plate, shot_needs)
+    }
+      and is_exact(plan, plan.plate, wanted, jobs)
+      and has_sound_base(plan, versions)
+      and is_thrifty(plan, wanted, versions, jobs)
+  }
+}
+
+spec fn ShotReview.lists_stalled(self, jobs: [Job]) -> Bool {
+  plan = @plan else return @resume.is_empty()
+  every job in @resume {
+    jobs.has(job) and is_stalled(job, plan.plate, plan.missing, jobs)
+  }
+    and every job in jobs {
+      if is_stalled(job, plan.plate, plan.missing, jobs) { @resume.has(job) }
+    }
 }
 
 // Whether some reel shows this frame of the shot, through at most `depth` sequences.
@@ -35,8 +117,39 @@ spec fn is_safe(review: ShotReview, shot: Shot, frame: Int) -> Bool {
     and every job in review.pause { job.plate != shot.plate or not is_among(frame, job.frames) }
 }
 
+// ## Reviewing
+
 // Reviews every shot that's in the cut or that the vendor knows of, in order of name.
 pub fn of_film(film: Cut, work_by_shot: Map<Name, ShotWork>, spares: Count) -> List<ShotReview> {
+  // Each shot that either side knows is reviewed once, and no other is.
+  claim if succeeds {
+    every id: Name {
+      (any review in result { review.shot == id })
+        == (work_by_shot.has(id)
+          or any shot: Shot, frame: Int { shot.id == id and film_needs(film, spares, shot, frame) })
+    }
+  }
+
+  claim if succeeds { result.all_distinct(review => review.shot) }
+
+  // Each is judged on just the frames that the film needs of it, and on its own versions and jobs.
+  claim if succeeds {
+    every review in result {
+      any shot_needs: List<Need> {
+        are_needs_of(shot_needs, film, spares, review.shot)
+          and review.is_right(
+            shot_needs,
+            versions_of(work_by_shot, review.shot),
+            jobs_of(work_by_shot, review.shot),
+          )
+      }
+    }
+  }
+
+  claim if fails {
+    any reel in film.reels { playback.reel_overflows(film, reel, spares) }
+  }
+
   // No frame that's on screen, and none of its spares, is missing from a version that's called
   // usable, or belongs to work that's called unneeded.
   claim if succeeds {
@@ -55,24 +168,44 @@ pub fn of_film(film: Cut, work_by_shot: Map<Name, ShotWork>, spares: Count) -> L
     every review in result { (review.status is :ready) == (review.usable.size > 0) }
   }
 
-  of_shots(needs.find(film, spares), work_by_shot)
-}
-
-spec fn is_safe_for(review: ShotReview, all_needs: [Need]) -> Bool {
-  every need in all_needs {
-    if need.shot.id == review.shot {
-      every frame in need.span.first..=need.span.last { is_safe(review, need.shot, frame) }
-    }
+  all_needs = needs.find(film, spares)
+  reviews = of_shots(all_needs, work_by_shot)
+  prove every need in all_needs { needs.has_frame(all_needs, need.shot, need.span.first) }
+  prove every review in reviews {
+    are_needs_of(needs_of(all_needs, review.shot), film, spares, review.shot)
+  } by {
+    needs_are_split(all_needs, film, spares, review.shot)
   }
+
+  reviews
 }
 
 fn of_shots(all_needs: [Need], work_by_shot: Map<Name, ShotWork>) -> List<ShotReview> {
+  claim every id: Name {
+    (any review in result { review.shot == id })
+      == (work_by_shot.has(id) or any need in all_needs { need.shot.id == id })
+  }
+
+  claim result.all_distinct(review => review.shot)
+  claim every review in result {
+    review.is_right(
+      needs_of(all_needs, review.shot),
+      versions_of(work_by_shot, review.shot),
+      jobs_of(work_by_shot, review.shot),
+    )
+  }
+
   claim every review in result { is_safe_for(review, all_needs) }
   claim every review in result { (review.status is :ready) == (review.usable.size > 0) }
 
   needs_by_shot = all_needs.group_by(need => need.shot.id)
   var shots = needs_by_shot.keys() + work_by_shot.keys().filter(shot => not needs_by_shot.has(shot))
   shots.sort()
+  prove every id: Name { (needs_by_shot.get(id) else []) == needs_of(all_needs, id) }
+  prove every id: Name {
+    shots.has(id) == (work_by_shot.has(id) or needs_by_shot.has(id))
+  }
+
   shots.map(
     shot => of_shot(shot, needs_by_shot.get(shot) else [], work_by_shot.get(shot) else ShotWork {})
   )
@@ -80,16 +213,13 @@ fn of_shots(all_needs: [Need], work_by_shot: Map<Name, ShotWork>) -> List<ShotRe
 
 fn of_shot(shot: Name, shot_needs: [Need], shot_work: ShotWork) -> ShotReview {
   claim result.shot == shot and is_safe_for(result, shot_needs)
+  claim result.is_right(shot_needs, shot_work.versions, shot_work.jobs)
   claim (result.status is :ready) == (result.usable.size > 0)
 
   var plan: Plan? = none, resume = List<Job>()
   if status.only_plate(shot_needs) is some(plate) {
-    made = orders.plan(
-      plate,
-      status.frames_wanted(plate, shot_needs),
-      shot_work.versions,
-      shot_work.jobs,
-    )
+    wanted = status.frames_wanted(plate, shot_needs)
+    made = orders.plan(plate, wanted, shot_work.versions, shot_work.jobs)
     resume = orders.jobs_to_resume(plate, made.missing, shot_work.jobs)
     plan = made
   }
@@ -102,18 +232,25 @@ fn of_shot(shot: Name, shot_needs: [Need], shot_work: ShotWork) -> ShotReview {
     []
   }
 
-  plates = Set.of(shot_needs.map(need => need.shot.plate)).keys().sorted()
   ShotReview {
     shot,
     status: status.status_of(shot_needs, shot_work.versions),
     reels: Set.of(shot_needs.map(need => need.reel)).keys(),
-    needed: plates.map(plate => (plate, status.frames_wanted(plate, shot_needs))),
+    needed: frames_by_plate(shot_needs),
     usable,
     plan,
     pause: orders.jobs_to_pause(shot_needs, shot_work.jobs),
     resume,
     superseded,
   }
+}
+
+fn frames_by_plate(shot_needs: [Need]) -> List<(Name, Frames)> {
+  claim lists_needed(result, shot_needs)
+
+  plates = Set.of(shot_needs.map(need => need.shot.plate)).keys().sorted()
+  prove every need in shot_needs { plates.has(need.shot.plate) }
+  plates.map(plate => (plate, status.frames_wanted(plate, shot_needs)))
 }
 
 // Returns the versions in the cut that are older than this one, or that can never be used. A newer
