@@ -114,3 +114,34 @@ pub Frames is Shown {
       .join(", ")
   }
 }
+
+// There's only one way to write a set of frames.
+pub proof fn same_frames_are_equal(left: Frames, right: Frames) {
+  require every frame: Int { left.has(frame) == right.has(frame) }
+  claim left == right
+
+  prove every span in left.spans { right.spans.has(span) } by { span_is_shared(left, right, span) }
+  prove every span in right.spans { left.spans.has(span) } by { span_is_shared(right, left, span) }
+
+  same_members_sorted(left.spans, right.spans, (a, b) => a.first < b.first)
+}
+
+proof fn span_is_shared(left: Frames, right: Frames, span: Span) {
+  require every frame: Int { left.has(frame) == right.has(frame) }
+  require left.spans.has(span)
+  claim right.spans.has(span)
+
+  ends_at_gaps(left, span)
+  prove right.has(span.first)
+  prove every other in right.spans {
+    if other.has(span.first) { other == span }
+  } by {
+    ends_at_gaps(right, other)
+  }
+}
+
+proof fn ends_at_gaps(frames: Frames, span: Span) {
+  require frames.spans.has(span)
+  claim not frames.has(span.first - 1) and not frames.has(span.last + 1)
+  claim every frame in span.first..=span.last { frames.has(frame) }
+}

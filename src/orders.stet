@@ -51,6 +51,12 @@ pub spec fn is_thrifty(plan: Plan, wanted: Frames, versions: [Version], jobs: [J
   }
 }
 
+// Several plans may be exact and thrifty. This says that the choice depends on nothing else.
+pub spec fn is_chosen(chosen: Plan, wanted: Frames, versions: [Version], jobs: [Job]) -> Bool {
+  plan(chosen.plate, wanted, versions, jobs) returns _
+    and chosen == plan(chosen.plate, wanted, versions, jobs)
+}
+
 // Builds on the version that leaves least to order, and then least to wait for. After that, it
 // prefers one that's approved, and then the newest. It's given just the frames that are wanted, so
 // it can't depend on where the film uses them.

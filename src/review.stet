@@ -88,6 +88,7 @@ spec fn ShotReview.has_right_plan(
       and is_exact(plan, plan.plate, wanted, jobs)
       and has_sound_base(plan, versions)
       and is_thrifty(plan, wanted, versions, jobs)
+      and orders.is_chosen(plan, wanted, versions, jobs)
   }
 }
 

@@ -20,3 +20,31 @@ spec fn is_safe_for(review: ShotReview, all_needs: [Need]) -> Bool {
     }
   }
 }
+
+pub proof fn only_one_plan_is_right(
+  one: ShotReview,
+  other: ShotReview,
+  its_needs: [Need],
+  other_needs: [Need],
+  versions: [Version],
+  jobs: [Job],
+) {
+  require one.is_right(its_needs, versions, jobs), other.is_right(other_needs, versions, jobs)
+  require every plate: Name, frame: Int {
+    is_wanted(frame, plate, its_needs) == is_wanted(frame, plate, other_needs)
+  }
+
+  claim one.plan == other.plan
+
+  prove every need in its_needs { is_wanted(need.span.first, need.shot.plate, other_needs) }
+  prove every need in other_needs { is_wanted(need.span.first, need.shot.plate, its_needs) }
+  prove every plate: Name {
+    is_only_plate(plate, its_needs) == is_only_plate(plate, other_needs)
+  }
+
+  prove every left: Frames, right: Frames {
+    if every frame: Int { left.has(frame) == right.has(frame) } { left == right }
+  } by {
+    frames.same_frames_are_equal(left, right)
+  }
+}
