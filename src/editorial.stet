@@ -10,9 +10,33 @@ const max_calls_at_once = 8
 data Revision is Json { id: Name, reels: List<Name> }
 data Sequence is Json { id: Text, revision: Text, clips: List<Clip> }
 
+spec fn was_read(revision: Str, id: Str, clips: [Clip]) -> Bool {
+  any web.Client.get_json<Sequence>(_, _) returned sequence {
+    sequence.revision == revision and sequence.id == id and sequence.clips == clips
+  }
+}
+
 // The editors keep working while this runs, so "latest" is asked for once, and everything else by
 // the id that it gave. Fails unless every reel, and every sequence inside one, could be read.
 pub fn fetch_cut(api: web.Client, film: Str, wanted: Str) -> Cut {
+  // The revision is read once, and the cut has just the reels that it lists.
+  claim if succeeds { web.Client.get_json<Revision>.calls.size == 1 }
+  claim if succeeds {
+    any web.Client.get_json<Revision>(_, _) returned listed {
+      result.revision == listed.id
+        and every reel: Name { result.reels.has(reel) == listed.reels.has(reel) }
+    }
+  }
+
+  claim if succeeds {
+    result.revision != "latest" and (wanted == "latest" or result.revision == wanted)
+  }
+
+  // Each of its sequences has just the clips that the server gave for it, in that revision.
+  claim if succeeds {
+    every id, clips in result.sequences { was_read(result.revision, id, clips) }
+  }
+
   revision = api.get_json<Revision>("/films/{film}/revisions/{wanted}") catch e {
     fail error.other("can't read revision {wanted} of {film}: {e}")
   }
@@ -25,11 +49,14 @@ pub fn fetch_cut(api: web.Client, film: Str, wanted: Str) -> Cut {
   reels = Set.of(revision.reels).keys()
   var sequences = Map<Text, List<Clip>>(), unread: List<Text> = reels.map(reel => Text(reel))
   while not unread.is_empty() {
+    invariant every id, clips in sequences { was_read(revision.id, id, clips) }
+
     fetched = tasks.map(
       unread,
       max_tasks: max_calls_at_once,
       id => fetch_sequence(api, film, revision.id, id),
     )
+    prove every sequence in fetched { was_read(revision.id, sequence.id, sequence.clips) }
     nested = Set.of(fetched.flat_map(sequence => cut.nested_ids(sequence.clips)))
     for sequence in take fetched { sequences[sequence.id] = sequence.clips }
     unread = nested.keys().filter(id => not sequences.has(id))
@@ -42,6 +69,7 @@ pub fn fetch_cut(api: web.Client, film: Str, wanted: Str) -> Cut {
 
 fn fetch_sequence(api: web.Client, film: Str, revision: Str, id: Str) -> Sequence {
   claim if succeeds { result.id == id and result.revision == revision }
+  claim if succeeds { was_read(revision, id, result.clips) }
 
   sequence = api.get_json<Sequence>("/films/{film}/revisions/{revision}/sequences/{id}") catch e {
     fail error.other("can't read sequence {id}: {e}")
