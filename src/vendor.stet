@@ -10,6 +10,21 @@ data Page<T> { items: List<T>, next: Name?? }
 Page<T: Json> is Json
 
 pub fn fetch_work(api: web.Client, film: Str) -> Map<Name, ShotWork> {
+  // Each shot has just the versions and jobs that are in the three lists.
+  claim if succeeds {
+    any fetch_list<Job>(_, _, _) returned jobs { work.has_jobs(result, jobs) }
+  }
+
+  claim if succeeds {
+    any fetch_list<Delivery>(_, _, _) returned deliveries {
+      any fetch_list<Approval>(_, _, _) returned approvals {
+        work.has_deliveries(result, deliveries, approvals)
+      }
+    }
+  }
+
+  claim before fetch_list<Delivery>(_, _, _) { fetch_list<Job> returned _ }
+
   // The order matters. A job that's delivered during the run is seen as open, as a delivery or as
   // both. In any other order it could be seen as neither, and its frames would be ordered again.
   jobs = fetch_list<Job>(api, film, "jobs")
@@ -20,16 +35,36 @@ pub fn fetch_work(api: web.Client, film: Str) -> Map<Name, ShotWork> {
   }
 }
 
-fn fetch_list<T: Json + Owned>(api: web.Client, film: Str, list: Str) -> List<T> {
+// Whether these are just the items of the pages that have been read.
+spec fn are_listed<T: Json + Owned + Equal>(items: [T]) -> Bool {
+  every item: T {
+    items.has(item) == any web.Client.get_json<Page<T>>(_, _) returned page { page.items.has(item) }
+  }
+}
+
+// Whether the reading also went on until a page said that it was the last.
+spec fn is_whole_list<T: Json + Owned + Equal>(items: [T]) -> Bool {
+  are_listed(items)
+    and any web.Client.get_json<Page<T>>(_, _) returned page { page.next is some(none) }
+}
+
+fn fetch_list<T: Json + Owned + Equal>(api: web.Client, film: Str, list: Str) -> List<T> {
+  claim if succeeds { is_whole_list(result) }
+
   fetch_pages<T>(api, film, list) catch e {
     fail error.other("can't read the vendor's {list}: {e}")
   }
 }
 
-fn fetch_pages<T: Json + Owned>(api: web.Client, film: Str, list: Str) -> List<T> {
+fn fetch_pages<T: Json + Owned + Equal>(api: web.Client, film: Str, list: Str) -> List<T> {
+  claim if succeeds { is_whole_list(result) }
+
   var items = List<T>(), followed = Set<Name>()
   var page = api.get_json<Page<T>>("/films/{film}/{list}")
   loop {
+    invariant are_listed(items + page.items)
+    invariant any web.Client.get_json<Page<T>>(_, _) returned latest { latest.next == page.next }
+
     Page { items: more, next } = take page
     items.append(more)
     link = next else fail error.other("a page doesn't say whether it's the last")
