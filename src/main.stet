@@ -42,6 +42,27 @@ fn patient(api: web.Client) -> web.Client {
 // There's no partial report. A reel that wasn't read could need a shot that looks unneeded, or more
 // frames of one that looks ready.
 fn check_film(edit_api: web.Client, vendor_api: web.Client, options: Options) -> Report {
+  // The report is the whole review of the cut and the work that were fetched, with the user's
+  // spares.
+  claim before review.of_film(film, work, spares) {
+    spares == options.spares
+      and any editorial.fetch_cut(_, name, wanted) returned fetched {
+        name == options.film and wanted == options.revision and identical(film, fetched)
+      }
+      and any vendor.fetch_work(_, name) returned fetched {
+        name == options.film and identical(work, fetched)
+      }
+  }
+
+  claim if succeeds {
+    any review.of_film(film, _, spares) returned shots {
+      result.shots == shots
+        and result.revision == film.revision
+        and result.reels == film.reels
+        and result.spares == spares
+    }
+  }
+
   (film, work) = tasks.all(
     () => editorial.fetch_cut(edit_api, options.film, options.revision),
     () => vendor.fetch_work(vendor_api, options.film),
