@@ -27,6 +27,11 @@ test "an extension that's under way isn't dropped for a longer version" {
   expect ordered(versions, [job("j", :active, 30, 39)]) == (1, "")
 }
 
+test "if two versions leave the same to order, the one with less to wait for is extended" {
+  versions = [version(1, :pending, 10, 34), version(2, :approved, 10, 29)]
+  expect ordered(versions, [job("j", :active, 30, 37)]) == (1, "38..39")
+}
+
 test "once an order is placed, there's nothing more to order" (
   made: List<(Standing, Small, Small)>,
   taken: List<(JobState, Small, Small)>,

@@ -63,3 +63,12 @@ test superseded_with {
   4    => [4]
   5    => [5]
 }
+
+test "a shot that's used many times lists each reel and each superseded version once" {
+  cut_in: [VersionNumber] = [2, 1, 2]
+  clips =
+    cut_in.map(number => clip(:shot(Shot { id: "S", plate: "A", version: number }), 0, 10, 20))
+  whole = film([("reel2", copy clips), ("reel1", copy clips)])
+  found = of_film(whole, work_on_s([version(3, :approved, 0, 99)], []), 8)[0]
+  expect found.reels == ["reel2", "reel1"] and found.superseded == [1, 2]
+}

@@ -13,3 +13,11 @@ python3 "$servers" "$PROGRAM" tide --revision r1 > report.txt 2> errors.txt || s
 test "$status" = 1
 test ! -s report.txt
 grep -q "can't read revision r1 of tide" errors.txt
+
+# A report that can't be written is a failure too.
+if test -w /dev/full; then
+  status=0
+  python3 "$servers" "$PROGRAM" tide > /dev/full 2> errors.txt || status=$?
+  test "$status" = 1
+  grep -q "the report was lost" errors.txt
+fi

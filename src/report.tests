@@ -1,0 +1,48 @@
+import ./cut { Clip, Shot }
+import ./samples { clip, film, job, shot, version }
+import ./work { ShotWork }
+
+fn report_on(clips: List<Clip>, work_on_s: ShotWork? = none) -> Report {
+  var work_by_shot = Map<Name, ShotWork>()
+  if work_on_s is some(known) { work_by_shot["S"] = known }
+  shots = review.of_film(film([("reel1", clips)]), work_by_shot, 1)
+  Report { film: "tide", revision: "r1", reels: ["reel1"], spares: 1, shots }
+}
+
+test "a film with no effects says so" {
+  expect report_on([clip(:footage, 0, 10, 1)]).to_text()
+    == "tide, revision r1: 1 reel, 1 spare frame at each end\nNo effects shots\n"
+}
+
+test "a revision's name can't forge a line" {
+  forged = Report { ..report_on([]), revision: "r1\nTo order" }
+  expect forged.to_text().starts_with("tide, revision r1\u{fffd}To order: ")
+}
+
+test "a shot with mixed plates shows each plate, and why each job can be paused" {
+  clips = [clip(shot("S", "B"), 0, 10, 11), clip(shot("S", "A"), 10, 10, 21)]
+  jobs = [job("j1", :active, 10, 19, "A"), job("j2", :active, 10, 19, "C")]
+  expect report_on(clips, ShotWork { jobs: copy jobs }).to_text() == """
+    tide, revision r1: 1 reel, 1 spare frame at each end
+    1 mixed plates
+
+    Shots
+      Shot  Status        Usable  Reels  Needed
+      S     mixed plates  -       reel1  20..31 of A; 10..21 of B
+
+    Can be paused
+      Job  Shot  Plate  Frames  Why
+      j1   S     A      10..19  the frames aren't in the cut
+      j2   S     C      10..19  the plate isn't in the cut
+
+    """
+}
+
+test "every version that should be replaced is named" {
+  clips = [
+    clip(:shot(Shot { id: "S", plate: "A", version: 1 }), 0, 10, 11),
+    clip(:shot(Shot { id: "S", plate: "A", version: 2 }), 10, 10, 21),
+  ]
+  found = report_on(clips, ShotWork { versions: [version(3, :approved, 0, 99)] })
+  expect found.to_text().ends_with("  S     v1, v2  v3\n")
+}
