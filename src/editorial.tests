@@ -38,6 +38,24 @@ test "each sequence is read once, from the revision that was the latest at the s
   ) == ["latest", "r7/sequences/reel1", "r7/sequences/scene%204%2Fb"]
 }
 
+test "nesting is followed to any depth, and a sequence that's met at two depths is read once" {
+  var replies: List<web.SendResult> = [revision_reply(`["reel1"]`)]
+  replies.push(sequence_reply("reel1", [
+    clip(nested("logo"), 0, 1, 0),
+    clip(nested("s0"), 0, 1, 0),
+  ]))
+  replies.push(sequence_reply("logo", []))
+  for level in 0..40 {
+    replies.push(sequence_reply("s{level}", [clip(nested("s{level + 1}"), 0, 1, 0)]))
+  }
+
+  replies.push(sequence_reply("s40", [clip(nested("logo"), 0, 1, 0)]))
+
+  var http = web.FakeHttp { replies }
+  expect fetch_from(edit http).sequences.size == 43
+  expect http.sent.size == 44
+}
+
 test "an answer to some other question is refused" {
   one_reel = revision_reply(`["reel1"]`)
   expect refusal([one_reel], "r6") == "asked for revision r6, and got r7"
@@ -63,6 +81,11 @@ test "a revision with no reels, or with a loop, is refused" {
     revision_reply(`["reel1"]`),
     sequence_reply("reel1", [clip(nested("reel1"), 0, 1, 0)]),
   ]) == "can't use revision r7: sequence reel1 is nested inside itself"
+  expect refusal([
+    revision_reply(`["reel1"]`),
+    sequence_reply("reel1", [clip(nested("scene"), 0, 1, 0)]),
+    sequence_reply("scene", [clip(nested("scene"), 0, 1, 0)]),
+  ]) == "can't use revision r7: sequence scene is nested inside itself"
 }
 
 test "a revision that's only called latest is refused, since it could change between reels" {

@@ -285,6 +285,23 @@ test "a call that fails once is tried again" {
   })
 }
 
+test "a call is tried four times, unless the server refuses it" {
+  (status, tries) = each((429, 4), (500, 4), (502, 4), (503, 4), (504, 4), (401, 1), (404, 1))
+  var http = web.FakeHttp { replies: List.filled(9, web.reply(u16(status))) }
+  api = patient(web.Client { site: web.site("https://edit.example") })
+  with Http = edit http { expect api.get_json<Int>("/films") fails _ }
+  expect http.sent.size == tries
+}
+
+test "a server has 30 seconds to answer" {
+  with_servers(() => {
+    (delay, exit_code, stdout) = each((29s, 0, full_report), (31s, 1, ""))
+    set_peer_behavior(each("edit", "vendor"), Behavior { delay })
+    run = run_command("tide")
+    expect run.exit_code == exit_code and run.stdout == stdout
+  })
+}
+
 test "a job that's delivered during the run is never ordered again" {
   with_servers(() => {
     Peers.calls_until_delivery = each(0..8)
