@@ -11,6 +11,9 @@ SPEC.md is a short brief, so these are decisions that the owner may want to chan
   still gets 8. If the vendor's contract counts source frames, this orders more than it allows.
 - **Does a sped-up shot need the frames that it skips?** Here it does, so 20 frames at double speed
   need 40. Otherwise a move inside a sped-up sequence would create a new order.
+- **Is it still a move if the shot lands in a retimed or trimmed sequence?** Here that retimes or
+  trims it, so it can change an order, since rule 1 needs the longer spares. Spares are rounded up
+  at each level of nesting, so even speeds that cancel out, such as 2/3 around 3/2, can turn 8 into 9.
 - **What if the spares run past the end of the plate?** Neither server says how long a plate is, so
   they're still needed, even if their numbers are below zero.
 

@@ -72,26 +72,50 @@ Both answer GET requests with JSON. demo/tide.json has a sample of each record.
 - A page is `{items, next}`. `next` is null on the last page, and is otherwise sent back as `?cursor=`.
 
 ## What's proved
-These hold for any cut, and any versions and jobs of a shot:
-- Every frame of a shot that a reel shows, however it's nested or sped up, is counted as needed,
-  with at least the given number of spares on both sides.
-- A shot is ready exactly when one approved version, from the right plate, has every needed frame.
-- A version is approved exactly when it has an approval that's later than all of its rejections.
-- An order is exactly the needed frames that are in neither the version that it extends nor an open job.
-- An active job can be paused exactly when none of its frames is needed, and a shot that's on screen
-  is never called unneeded.
-- A cut has all of its reels and nested sequences, and the report is written only after fetching the
-  cut and the vendor's lists has succeeded.
-- A clip that's wholly in view uses the same source frames wherever it sits.
+These hold for any answers that the servers give. Each is about a run that ends without a panic.
+
+**Reading** (src/editorial.stet, src/vendor.stet, src/work.stet, src/main.stet)
+- The cut has just the reels that the revision lists, and every sequence that's nested in them. Each
+  has the clips that the server gave for that revision.
+- Each of the vendor's lists is read until a page says that it's the last, and no item is dropped.
+  The jobs are read before the deliveries.
+- A shot has just the versions and jobs that the vendor lists for it. A version has its delivery's
+  plate and frames, and is approved exactly when it has an approval later than all of its rejections.
+- No report is printed until all of that has been read. The review is of that cut and those lists,
+  with the spares that were asked for.
+
+**The review** (src/review.stet, with "needed" defined in src/playback.stet)
+- The needed frames are exactly those that a reel shows, however they're nested or retimed, those
+  that a sped-up clip skips, and the spares. Spares grow with speed, and are never fewer than asked for.
+- Every shot that's needed or that the vendor has a version or a job for is reviewed once, and no
+  other is. The review fails only if some spares don't fit in 32 bits.
+- A shot is ready exactly when one approved version, from the right plate, has every needed frame,
+  and the usable versions are exactly those. Every other status is as in the table above.
+- Every needed shot that's cut from one plate gets an order, which may be empty. It's exactly the
+  needed frames that are in neither the version that it extends nor an open job for that plate.
+- An order extends a version unless all are rejected or outdated, and never extends one of those.
+  It's empty if any other version has every frame, or will once the open jobs are done.
+- An active job can be paused exactly when none of its frames is needed. A paused job is to be resumed
+  exactly when it has a needed frame that's in neither the version to extend nor an active job.
+  With mixed plates, none is resumed.
+
+**Moving shots** (src/moving.stet)
+- Moving shots or whole sequences anywhere among the reels changes no order. That's stated for films
+  in which no reel is nested in another.
+- In any film, nor does moving them within, into or out of nested sequences, if each moved clip is
+  wholly in view before and after, and the speeds around it come to the same number of spares.
+
+## What's checked on every run
+That answers have the right shape and ranges, that no sequence is nested in itself, and that no
+page's cursor comes up twice.
 
 ## What's only tested
-- That moving shots between reels and sequences changes no order, that nothing extra is counted as
-  needed, and the skipped frames and extra spares of a sped-up shot.
-- The calls to both servers, including paging, failures, and taking the list of reels from the answer.
-- Sorting the vendor's lists by shot and version, giving each rule the right shot's records, and that
-  every shot is listed in the report.
-- Why a shot isn't ready, which version to extend, which jobs to resume, what to update in the edit,
-  and the text and JSON that are printed.
+- The calls themselves: their paths, tokens, cursors, retries and time limit, and reading their JSON.
+  The proofs start from the records that those calls return.
+- That good answers are accepted, and that a run ends, and soon.
+- Which version to extend when several could be, and that an exact repeat in a list counts once.
+- Which reels a shot is in, what to update in the edit, and the order of the rows.
+- The command line, and the text and JSON that are printed. The proofs stop at the review.
 
 test/feature.py compares the built program with a plain model on a film of 5,000 shots, which takes
 the program under a second.

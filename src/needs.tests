@@ -147,3 +147,12 @@ test "swapping two shots inside a sped-up sequence doesn't change what's needed"
   expect needed(after, "S", 8) == needed(before, "S", 8)
   expect needed(after, "T", 8) == needed(before, "T", 8)
 }
+
+test "spares are rounded up at each level, even where two speeds cancel out" {
+  whole = film([
+    ("reel1", [clip(nested("slow"), 0, 30, 0, 2, 3)]),
+    ("slow", [clip(nested("fast"), 0, 20, 0, 3, 2)]),
+    ("fast", [clip(shot("S"), 0, 30, 1001)]),
+  ])
+  expect needed(whole, "S", 8) == "992..1039"
+}
