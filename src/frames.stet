@@ -123,6 +123,7 @@ pub proof fn same_frames_are_equal(left: Frames, right: Frames) {
   prove every span in left.spans { right.spans.has(span) } by { span_is_shared(left, right, span) }
   prove every span in right.spans { left.spans.has(span) } by { span_is_shared(right, left, span) }
 
+  // They have the same spans, and both keep them in order.
   same_members_sorted(left.spans, right.spans, (a, b) => a.first < b.first)
 }
 
@@ -132,11 +133,8 @@ proof fn span_is_shared(left: Frames, right: Frames, span: Span) {
   claim right.spans.has(span)
 
   ends_at_gaps(left, span)
-  prove right.has(span.first)
   prove every other in right.spans {
     if other.has(span.first) { other == span }
-  } by {
-    ends_at_gaps(right, other)
   }
 }
 

@@ -117,7 +117,7 @@ pub proof fn reordering_changes_no_order(
   }
 
   reordering_only_moves(before, after, spares)
-  reordering_only_moves(after, before, spares)
+  reordering_only_moves(after, before, spares)  // So nothing was taken out, either.
   moves_change_no_order(before, after, work_by_shot, spares)
 }
 

@@ -149,10 +149,6 @@ fn with_spares(uses: [Use], reel: Name, spares: Count) -> List<Need> {
         == any done in uses[..at] { done.calls_for(spares, shot, frame) }
     }
 
-    invariant every shot: Shot, frame: Int {
-      if is_played(uses[..at], :shot(shot), frame) { is_needed(needs, shot, frame, spares) }
-    }
-
     :shot(shot) = use.source else continue
     prove is_listed(uses, use.at(use.span.first)) and is_listed(uses, use.at(use.span.last))
 
@@ -196,7 +192,6 @@ fn uses_in(film: Cut, reel: Name, spares: Count) -> List<Use> {
 
   var seen = Set<Use>(), next = 0
   while next < uses.size {
-    invariant uses.has(start)
     invariant every use in seen { uses.has(use) }
     invariant every use in uses { is_real(film, reel, spares, use) }
     invariant every i in 0..next { is_expanded(film, uses[i], uses) }
@@ -204,20 +199,13 @@ fn uses_in(film: Cut, reel: Name, spares: Count) -> List<Use> {
     proof inside_is_used(film, reel, spares, uses[next])
     inside = uses_inside(film, uses[next]) else fail TooFast { reel }
     prove every inner in inside { is_real(film, reel, spares, inner) }
-    spec earlier = uses
     for at, inner in inside {
-      invariant earlier.is_prefix_of(uses)
-      invariant every use in seen { uses.has(use) }
       invariant every use in inside[..at] { uses.has(use) }
-      invariant every use in uses { is_real(film, reel, spares, use) }
 
       if seen.add(inner) { uses.push(inner) }
     }
 
     proof stays_expanded(film, uses[next], inside, uses)
-    prove every i in 0..next { is_expanded(film, uses[i], uses) } by {
-      stays_expanded(film, earlier[i], earlier, uses)
-    }
 
     next += 1
   }

@@ -68,6 +68,8 @@ pub fn plan(plate: Name, wanted: Frames, versions: [Version], jobs: [Job]) -> Pl
   on_order = frames_of(jobs.filter(job => job.plate == plate and job.state is not :closed))
   candidates = versions.filter(version => is_candidate(version, plate))
   base = copy candidates.min_by(version => cost_to_extend(version, wanted, on_order))
+
+  // A version that will do leaves nothing to order, so the cheapest one does too.
   prove every version in candidates {
     if will_do(version, wanted, on_order) { base is some(best) and will_do(best, wanted, on_order) }
   }
@@ -75,12 +77,6 @@ pub fn plan(plate: Name, wanted: Frames, versions: [Version], jobs: [Job]) -> Pl
   missing = if base is some(version) { wanted.without(version.frames) } else { wanted }
   order = missing.without(on_order)
   prove every frame: Int { on_order.has(frame) == is_on_order(frame, plate, jobs) }
-  prove if base is some(best) and will_do(best, wanted, on_order) { order.is_empty() }
-  prove every version in versions {
-    if is_candidate(version, plate) and will_do(version, wanted, on_order) {
-      order.spans.is_empty()
-    }
-  }
 
   Plan { plate, base, missing, order }
 }

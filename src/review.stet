@@ -250,7 +250,6 @@ fn frames_by_plate(shot_needs: [Need]) -> List<(Name, Frames)> {
   claim lists_needed(result, shot_needs)
 
   plates = Set.of(shot_needs.map(need => need.shot.plate)).keys().sorted()
-  prove every need in shot_needs { plates.has(need.shot.plate) }
   plates.map(plate => (plate, status.frames_wanted(plate, shot_needs)))
 }
 

@@ -113,17 +113,5 @@ proof fn uses_one_run(clip: Timing, first: Int, last: Int, source_frame: Int) {
     or clip.shown_at(first) >= clip.shown_at(last) >= clip.shown_at(last + 1)
   decreases last - first
 
-  plays_one_way(clip, first, last)
-  plays_one_way(clip, last, last + 1)
-  if first < last {
-    uses_one_run(clip, first, last - 1, source_frame)
-    prove clip.is_used_during(first, last, source_frame)
-      == (clip.is_used_during(first, last - 1, source_frame) or clip.is_used_at(last, source_frame))
-  }
-}
-
-proof fn plays_one_way(clip: Timing, early: Int, late: Int) {
-  require clip.at <= early <= late
-  claim if clip.speed.frames >= 0 { clip.shown_at(early) <= clip.shown_at(late) }
-  claim if clip.speed.frames <= 0 { clip.shown_at(early) >= clip.shown_at(late) }
+  if first < last { uses_one_run(clip, first, last - 1, source_frame) }
 }

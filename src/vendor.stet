@@ -62,7 +62,6 @@ fn fetch_pages<T: Json + Owned + Equal>(api: web.Client, film: Str, list: Str) -
   var items = List<T>(), followed = Set<Name>()
   var page = api.get_json<Page<T>>("/films/{film}/{list}")
   loop {
-    invariant are_listed(items + page.items)
     invariant any web.Client.get_json<Page<T>>(_, _) returned latest { latest.next == page.next }
 
     Page { items: more, next } = take page

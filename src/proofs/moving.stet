@@ -40,7 +40,6 @@ proof fn step_was_used(
 
   if at == 0 {
     playback.reel_is_used(after, reel, spares, steps[0])
-    playback.reel_is_used(before, reel, spares, steps[0])
   } else {
     step_was_used(before, after, spares, reel, steps, at - 1)
     playback.inner_is_used(after, reel, spares, steps[at - 1], steps[at])
@@ -61,6 +60,7 @@ proof fn inner_was_used(
     leads_to(after, outer, inner)
   claim film_uses(before, spares, inner)
 
+  // A clip that stayed put plays what it did before.
   if film_uses(before, spares, outer) and leads_to(before, outer, inner) {
     film_uses_inner(before, spares, outer, inner)
   }

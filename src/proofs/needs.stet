@@ -161,7 +161,6 @@ proof fn shown_is_played(
         reach: clip.timing.speed.scaled(outer.reach),
       }
 
-      prove plays(clip, outer, inner)
       playback.inner_is_used(film, reel, spares, outer, inner)
       shown_is_played(film, reel, spares, uses, inner, shot, shot_frame, depth - 1)
     }
