@@ -94,7 +94,7 @@ These hold for any answers that the servers give. Each is about a run that ends 
 - Every needed shot that's cut from one plate gets an order, which may be empty. It's exactly the
   needed frames that are in neither the version that it extends nor an open job for that plate.
 - An order extends a version unless all are rejected or outdated, and never extends one of those.
-  It's empty if any other version has every frame, or will once the open jobs are done.
+  It's empty if a version that it could extend has every frame, or will once the open jobs are done.
 - An active job can be paused exactly when none of its frames is needed. A paused job is to be resumed
   exactly when it has a needed frame that's in neither the version to extend nor an active job.
   With mixed plates, none is resumed.

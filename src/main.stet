@@ -83,6 +83,8 @@ fn main() -> u8 {
     editorial.fetch_cut returned _ and vendor.fetch_work returned _
   }
 
+  claim never uses Stdout except [io.write_stdout, cli.read, cli.report]
+
   options = cli.read<Options>("cutcheck") catch e { return cli.report(e) }
   (edit_api, vendor_api) = connect() catch e { return io.report(2, "cutcheck: {e}") }
   found = check_film(edit_api, vendor_api, options) catch e { return io.report(1, "cutcheck: {e}") }
