@@ -64,6 +64,29 @@ test "sequences that double at every level don't take forever" {
   expect needed(film(sequences), "S", 8) == "993..1018"
 }
 
+// A reel shows 100 frames of a shot through 28 sequences. Each holds the next one twice: as it is,
+// and with the start and the percentage of normal speed that `second` gives for that level.
+fn needed_through_pairs(second: fn(Int) -> (Int, Int)) -> Text {
+  var sequences: List<(Name, List<Clip>)> = [("reel1", [clip(nested("s0"), 0, 100, 0)])]
+  for level in 0..28 {
+    below = nested("s{level + 1}")
+    (start, percent) = second(level)
+    pair: List<Clip> = [clip(below, 0, 1 << 29, 0), clip(below, 0, 1 << 29, start, percent, 100)]
+    sequences.push((Name("s{level}"), pair))
+  }
+
+  sequences.push(("s28", [clip(shot("S"), 0, 1 << 29, 1001)]))
+  needed(film(sequences), "S", 8)
+}
+
+test "doubling doesn't take forever if the second copy starts elsewhere" {
+  expect needed_through_pairs(level => (1 << level, 100)) == "993..268436563"
+}
+
+test "doubling doesn't take forever if the second copy has another speed" {
+  expect needed_through_pairs(level => (0, 150 + level)) == "-8065097..99365023"
+}
+
 // Plays these frames of a sequence one at a time, and notes the frames of shot `id` that go by.
 fn play(whole: Cut, sequence: Str, window: [Int], id: Str, edit seen: List<Span>) {
   for each_clip in whole.sequences[sequence] {
