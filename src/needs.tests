@@ -87,6 +87,31 @@ test "doubling doesn't take forever if the second copy has another speed" {
   expect needed_through_pairs(level => (0, 150 + level)) == "-8065097..99365023"
 }
 
+data Track { at: Small, start: Small, percent: Percent, is_reversed: Bool }
+type Percent = Int where 90 <= it <= 110
+
+// Each of these sequences is 100 frames long, and plays some of the next one's first 125 frames on
+// three tracks. That makes 6,561 ways down to the shot.
+test "the work is bounded by the frames of each sequence, and not by the ways to reach them" (
+  levels: [[Track; 3]; 8],
+) {
+  var sequences: List<(Name, List<Clip>)> = [("reel1", [clip(nested("s0"), 0, 100, 0)])]
+  for level, tracks in levels {
+    below = if level + 1 < levels.size { nested("s{level + 1}") } else { shot("S") }
+    clips = tracks.map(track => if track.is_reversed {
+      clip(below, track.at, 100 - track.at, 124 - track.start, -track.percent, 100)
+    } else {
+      clip(below, track.at, 100 - track.at, track.start, track.percent, 100)
+    })
+
+    sequences.push((Name("s{level}"), clips))
+  }
+
+  for _, uses in uses_in(film(sequences), "reel1", 8).group_by(use => use.source) {
+    expect uses.size <= 125
+  }
+}
+
 // Plays these frames of a sequence one at a time, and notes the frames of shot `id` that go by.
 fn play(whole: Cut, sequence: Str, window: [Int], id: Str, edit seen: List<Span>) {
   for each_clip in whole.sequences[sequence] {
