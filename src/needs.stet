@@ -2,7 +2,7 @@
 part proofs/needs
 
 import ./cut { Clip, Cut, Name, Nested, Shot, Source }
-import ./frames { Frame, Span }
+import ./frames { Frame, Frames, Span }
 import ./playback {
   SourceFrame, Trail, film_needs, is_trail, is_used, leads_to, plays, reel_needs, reel_overflows,
 }
@@ -110,6 +110,15 @@ fn find_in_reel(film: Cut, reel: Name, spares: Count) -> List<Need> {
   uses = uses_in(film, reel, spares)
   needs = with_spares(uses, reel, spares)
 
+  // The spares of a use's own reach include those of any shorter one.
+  prove every used: SourceFrame, shot: Shot, frame: Int {
+    every use in uses {
+      if use.covers(used) and used.calls_for(spares, shot, frame) {
+        is_listed(uses, use.at(used.frame)) and use.at(used.frame).calls_for(spares, shot, frame)
+      }
+    }
+  }
+
   prove every frame: Frame, shot: Shot, shot_frame: Int, depth: Int {
     if shows(film, :sequence(Nested { id: reel }), frame, shot, shot_frame, depth) {
       is_played(uses, :shot(shot), shot_frame)
@@ -171,11 +180,17 @@ fn with_spares(uses: [Use], reel: Name, spares: Count) -> List<Need> {
   needs
 }
 
-// A use that's met again isn't expanded again, or sequences that each held the next one twice would
-// take exponential time.
+// Goes down one level of nesting at a time, and joins that level's uses before it expands them.
+// Otherwise sequences that each held the next one twice would take exponential time.
 fn uses_in(film: Cut, reel: Name, spares: Count) -> List<Use> {
   claim if succeeds {
-    every used: SourceFrame { is_listed(result, used) == is_used(film, reel, spares, used) }
+    every use in result { is_real(film, reel, spares, use) }
+  }
+
+  claim if succeeds {
+    every used: SourceFrame {
+      if is_used(film, reel, spares, used) { is_covered(result, used) }
+    }
   }
 
   claim if fails { reel_overflows(film, reel, spares) }
@@ -192,26 +207,127 @@ fn uses_in(film: Cut, reel: Name, spares: Count) -> List<Use> {
 
   var seen = Set<Use>(), next = 0
   while next < uses.size {
+    invariant 0 <= next <= uses.size and uses.has(start)
     invariant every use in seen { uses.has(use) }
     invariant every use in uses { is_real(film, reel, spares, use) }
     invariant every i in 0..next { is_expanded(film, uses[i], uses) }
 
-    proof inside_is_used(film, reel, spares, uses[next])
-    inside = uses_inside(film, uses[next]) else fail TooFast { reel }
-    prove every inner in inside { is_real(film, reel, spares, inner) }
+    level_end = uses.size
+    inside = level_below(film, reel, spares, uses[next..])
+    spec earlier = uses
     for at, inner in inside {
       invariant every use in inside[..at] { uses.has(use) }
 
       if seen.add(inner) { uses.push(inner) }
     }
 
-    proof stays_expanded(film, uses[next], inside, uses)
+    prove every i in 0..level_end { is_expanded(film, uses[i], uses) } by {
+      stays_expanded(film, uses[i], if i < next { earlier } else { inside }, uses)
+    }
 
-    next += 1
+    next = level_end
   }
 
-  proof all_are_listed(film, reel, spares, uses)
+  proof all_are_covered(film, reel, spares, uses)
   uses
+}
+
+fn level_below(film: Cut, reel: Name, spares: Count, level: [Use]) -> List<Use> {
+  proved require every use in level { is_real(film, reel, spares, use) }
+  claim if succeeds {
+    every use in result { is_real(film, reel, spares, use) }
+  }
+
+  claim if succeeds {
+    every outer in level { is_expanded(film, outer, result) }
+  }
+
+  claim if fails { reel_overflows(film, reel, spares) }
+
+  var inside = List<Use>()
+  for at, outer in level {
+    invariant every inner: SourceFrame {
+      is_listed(inside, inner) == any done in level[..at] { done.leads_to(film, inner) }
+    }
+
+    invariant every inner: SourceFrame {
+      if is_listed(inside, inner) { is_used(film, reel, spares, inner) }
+    }
+
+    proof inside_is_used(film, reel, spares, outer)
+    inside.append(uses_inside(film, outer) else fail TooFast { reel })
+  }
+
+  joined(inside)
+}
+
+// Lists each frame of a source once, with its longest reach, since that has the other spares too.
+fn joined(uses: [Use]) -> List<Use> {
+  claim every used: SourceFrame {
+    if is_listed(result, used) { is_listed(uses, used) }
+  }
+
+  claim every used: SourceFrame {
+    if is_listed(uses, used) { is_covered(result, used) }
+  }
+
+  var kept = List<Use>()
+  groups = uses.group_by(use => use.source)
+  for source, its_uses in groups {
+    invariant every used: SourceFrame {
+      if is_listed(uses, used) and not _rest.has(used.source) { is_covered(kept, used) }
+    }
+
+    prove every use: Use {
+      its_uses.has(use) == (uses.has(use) and use.source == source)
+    }
+
+    kept.append(joined_source(source, its_uses))
+  }
+
+  kept
+}
+
+fn joined_source(source: Source, uses: [Use]) -> List<Use> {
+  proved require every use in uses { use.source == source }
+  claim every used: SourceFrame {
+    if is_listed(result, used) { is_listed(uses, used) }
+  }
+
+  claim every used: SourceFrame {
+    if is_listed(uses, used) { is_covered(result, used) }
+  }
+
+  var kept = List<Use>()
+  reaches = Set.of(uses.map(use => use.reach)).keys()
+  for at, reach in reaches {
+    invariant every used: SourceFrame {
+      is_listed(kept, used)
+        == (is_longest(uses, used) and any done in reaches[..at] { done == used.reach })
+    }
+
+    kept.append(where_longest(source, reach, uses))
+  }
+
+  prove every used: SourceFrame {
+    if is_listed(uses, used) { is_covered(kept, used) }
+  } by {
+    has_a_longest(uses, used)
+  }
+
+  kept
+}
+
+// Returns the stretches where this is the longest reach.
+fn where_longest(source: Source, reach: Count, uses: [Use]) -> List<Use> {
+  proved require every use in uses { use.source == source }
+  claim every used: SourceFrame {
+    is_listed(result, used) == (is_longest(uses, used) and used.reach == reach)
+  }
+
+  these = Frames.of(uses.filter(use => use.reach == reach).map(use => use.span))
+  longer = Frames.of(uses.filter(use => use.reach > reach).map(use => use.span))
+  these.without(longer).spans.map(span => Use { source, span, reach })
 }
 
 // Returns none if a reach is too large.

@@ -1,5 +1,4 @@
 import ./cut { Clip }
-import ./frames { Frames }
 import ./samples { Letter, Sketches, Small, clip, clips_of, film, nested, shot }
 
 fn needed(whole: Cut, id: Str, spares: Count) -> Text {

@@ -5,6 +5,10 @@ spec fn Use.has(self, used: SourceFrame) -> Bool {
   @source == used.source and @span.has(used.frame) and @reach == used.reach
 }
 
+spec fn Use.covers(self, used: SourceFrame) -> Bool {
+  @source == used.source and @span.has(used.frame) and @reach >= used.reach
+}
+
 spec fn Use.at(self, frame: Int) -> SourceFrame {
   SourceFrame { source: @source, frame, reach: @reach }
 }
@@ -29,6 +33,18 @@ spec fn is_listed(uses: [Use], used: SourceFrame) -> Bool {
   any use in uses { use.has(used) }
 }
 
+// Whether the frame is listed with at least this reach.
+spec fn is_covered(uses: [Use], used: SourceFrame) -> Bool {
+  any use in uses { use.covers(used) }
+}
+
+// Whether the frame is listed with this reach, and with no longer one.
+spec fn is_longest(uses: [Use], used: SourceFrame) -> Bool {
+  opaque
+
+  is_listed(uses, used) and every use in uses { not use.covers(used) or use.reach == used.reach }
+}
+
 spec fn is_played(uses: [Use], source: Source, frame: Int) -> Bool {
   any use in uses { use.source == source and use.span.has(frame) }
 }
@@ -47,7 +63,7 @@ spec fn is_expanded(film: Cut, outer: Use, uses: [Use]) -> Bool {
   opaque
 
   every inner: SourceFrame {
-    if outer.leads_to(film, inner) { is_listed(uses, inner) }
+    if outer.leads_to(film, inner) { is_covered(uses, inner) }
   }
 }
 
@@ -86,43 +102,74 @@ proof fn inside_is_used(film: Cut, reel: Name, spares: Int, use: Use) {
   }
 }
 
+proof fn has_a_longest(uses: [Use], used: SourceFrame) {
+  require is_listed(uses, used)
+  claim any use in uses { use.covers(used) and is_longest(uses, use.at(used.frame)) }
+
+  if uses.filter(use => use.covers(used)).max_by(use => use.reach) is some(longest) {
+    prove is_longest(uses, longest.at(used.frame))
+  }
+}
+
 proof fn stays_expanded(film: Cut, outer: Use, some_uses: [Use], more_uses: [Use]) {
   require is_expanded(film, outer, some_uses), every use in some_uses { more_uses.has(use) }
   claim is_expanded(film, outer, more_uses)
 }
 
 // A list that starts with the reel, and has nothing left to expand, has every step of every trail.
-proof fn all_are_listed(film: Cut, reel: Name, spares: Count, uses: [Use]) {
+proof fn all_are_covered(film: Cut, reel: Name, spares: Count, uses: [Use]) {
   require uses.has(Use { source: :sequence(Nested { id: reel }), span: whole_reel, reach: spares })
-  require every use in uses {
-    is_real(film, reel, spares, use) and is_expanded(film, use, uses)
+  require every use in uses { is_expanded(film, use, uses) }
+  claim every used: SourceFrame {
+    if is_used(film, reel, spares, used) { is_covered(uses, used) }
   }
-
-  claim every used: SourceFrame { is_listed(uses, used) == is_used(film, reel, spares, used) }
 
   prove every trail: Trail {
     if is_trail(film, reel, spares, trail.steps) {
-      is_listed(uses, trail.steps[trail.steps.size - 1])
+      is_covered(uses, trail.steps[trail.steps.size - 1])
     }
   } by {
-    step_is_listed(film, uses, trail.steps, trail.steps.size - 1)
+    step_is_covered(film, uses, trail.steps, trail.steps.size - 1)
   }
 }
 
-proof fn step_is_listed(film: Cut, uses: [Use], steps: [SourceFrame], at: Int) {
-  require 0 <= at < steps.size, is_listed(uses, steps[0])
+proof fn step_is_covered(film: Cut, uses: [Use], steps: [SourceFrame], at: Int) {
+  require 0 <= at < steps.size, is_covered(uses, steps[0])
   require every i in 1..steps.size { leads_to(film, steps[i - 1], steps[i]) }
   require every use in uses { is_expanded(film, use, uses) }
-  claim is_listed(uses, steps[at])
+  claim is_covered(uses, steps[at])
 
   if at > 0 {
-    step_is_listed(film, uses, steps, at - 1)
+    step_is_covered(film, uses, steps, at - 1)
     prove every use in uses {
-      if use.has(steps[at - 1]) { is_listed(uses, steps[at]) }
+      every clip in playback.clips_in(film, steps[at - 1].source) {
+        if use.covers(steps[at - 1]) and plays(clip, steps[at - 1], steps[at]) {
+          is_covered(uses, steps[at])
+        }
+      }
     } by {
-      leads_by_a_frame(film, use, steps[at])
+      inner_is_covered(film, uses, use, clip, steps[at - 1], steps[at])
     }
   }
+}
+
+// A longer reach in a sequence is at least as long in each of its clips.
+proof fn inner_is_covered(
+  film: Cut,
+  uses: [Use],
+  use: Use,
+  clip: Clip,
+  outer: SourceFrame,
+  inner: SourceFrame,
+) {
+  require use.covers(outer), is_expanded(film, use, uses)
+  require playback.clips_in(film, outer.source).has(clip), plays(clip, outer, inner)
+  claim is_covered(uses, inner)
+
+  spec longer = SourceFrame { ..inner, reach: clip.timing.speed.scaled(use.reach) }
+  prove longer.reach >= inner.reach
+  prove use.plays(clip, longer)
+  prove is_covered(uses, longer)
 }
 
 proof fn shown_is_played(
@@ -135,7 +182,10 @@ proof fn shown_is_played(
   shot_frame: Int,
   depth: Int,
 ) {
-  require every used: SourceFrame { is_listed(uses, used) == is_used(film, reel, spares, used) }
+  require every used: SourceFrame {
+    if is_used(film, reel, spares, used) { is_covered(uses, used) }
+  }
+
   require is_used(film, reel, spares, outer)
   claim if shows(film, outer.source, outer.frame, shot, shot_frame, depth) {
     is_played(uses, :shot(shot), shot_frame)
