@@ -39,6 +39,12 @@ test "pages that never end are refused" {
     == "can't read the vendor's jobs: the pages go round in a circle"
 }
 
+test "a server that starts again at each page, with a new cursor every time, is refused" {
+  pages = List.filled_by(3000, number => page(delivery, "\"c{number}\""))
+  expect refusal([page("")] + pages)
+    == "can't read the vendor's deliveries: 1000 pages in a row had nothing new"
+}
+
 test "a list that may be incomplete is refused, since the rest could have a rejection" {
   broken = each(
     web.reply(404),
