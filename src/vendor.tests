@@ -45,6 +45,24 @@ test "a server that starts again at each page, with a new cursor every time, is 
     == "can't read the vendor's deliveries: 1000 pages in a row had nothing new"
 }
 
+type Rota = List<List<u8>> where 1 <= it.size <= 5
+
+// The server goes through these pages again and again, and never says that one is the last.
+test "whatever an endless list repeats, the reading stops soon after its last new item" (
+  rota: Rota,
+) {
+  var http = web.FakeHttp {
+    replies: List.filled_by(1100, number => {
+      items = rota[number % rota.size].map(item => "{item}").join(",")
+      page(items, "\"c{number}\"")
+    }),
+  }
+
+  api = web.Client { site: web.site("https://vendor.example") }
+  with Http = edit http { expect fetch_pages<Int>(api, "tide", "jobs") fails _ }
+  expect http.sent.size <= rota.size + 1000
+}
+
 test "a list that may be incomplete is refused, since the rest could have a rejection" {
   broken = each(
     web.reply(404),
