@@ -43,6 +43,8 @@ SPEC.md is a short brief, so these are decisions that the owner may want to chan
 - The run fails if a revision has no reels, a sequence is nested in itself, a clip's type is unknown,
   a job has no frames, or a job or version is listed twice with different details. An exact repeat
   counts once.
+- The run also fails if one of the vendor's lists repeats a cursor, or goes on after 1,000 pages in a
+  row with no new item.
 - Names are compared exactly. Frame numbers, with their spares, have to fit in 32 signed bits, and one
   response in 16 MB, which is over 100,000 clips.
 - A call has 30 seconds, and is tried up to four times if it's lost or gets 429, 500, 502, 503 or 504.

@@ -106,8 +106,8 @@ These hold for any answers that the servers give. Each is about a run that ends 
   wholly in view before and after, and the speeds around it come to the same number of spares.
 
 ## What's checked on every run
-That answers have the right shape and ranges, that no sequence is nested in itself, and that no
-page's cursor comes up twice.
+That answers have the right shape and ranges, that no sequence is nested in itself, that no page's
+cursor comes up twice, and that a list's pages keep bringing new items.
 
 ## What's only tested
 - The calls themselves: their paths, tokens, cursors, retries and time limit, and reading their JSON.

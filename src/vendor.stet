@@ -5,6 +5,10 @@ import web
 import ./cut { Name }
 import ./work { Approval, Delivery, Job, ShotWork }
 
+// A server may send a few pages that are empty or that overlap. This many in a row means that it's
+// stuck, even if its cursors keep changing.
+const max_idle_pages = 1000
+
 // `next` is null on the last page. If it's left out, the list may have been cut short.
 data Page<T> { items: List<T>, next: Name?? }
 Page<T: Json> is Json
@@ -48,7 +52,7 @@ spec fn is_whole_list<T: Json + Owned + Equal>(items: [T]) -> Bool {
     and any web.Client.get_json<Page<T>>(_, _) returned page { page.next is some(none) }
 }
 
-fn fetch_list<T: Json + Owned + Equal>(api: web.Client, film: Str, list: Str) -> List<T> {
+fn fetch_list<T: Json + Owned + Key + Copy>(api: web.Client, film: Str, list: Str) -> List<T> {
   claim if succeeds { is_whole_list(result) }
 
   fetch_pages<T>(api, film, list) catch e {
@@ -56,19 +60,29 @@ fn fetch_list<T: Json + Owned + Equal>(api: web.Client, film: Str, list: Str) ->
   }
 }
 
-fn fetch_pages<T: Json + Owned + Equal>(api: web.Client, film: Str, list: Str) -> List<T> {
+fn fetch_pages<T: Json + Owned + Key + Copy>(api: web.Client, film: Str, list: Str) -> List<T> {
   claim if succeeds { is_whole_list(result) }
 
-  var items = List<T>(), followed = Set<Name>()
+  var items = Set<T>(), followed = Set<Name>(), idle_pages = 0
   var page = api.get_json<Page<T>>("/films/{film}/{list}")
   loop {
     invariant any web.Client.get_json<Page<T>>(_, _) returned latest { latest.next == page.next }
+    invariant every item: T {
+      (items.has(item) or page.items.has(item))
+        == any web.Client.get_json<Page<T>>(_, _) returned each { each.items.has(item) }
+    }
 
     Page { items: more, next } = take page
-    items.append(more)
+    known = items.size
+    items.extend(more)
     link = next else fail error.other("a page doesn't say whether it's the last")
-    cursor = link else return items
+    cursor = link else return items.into_list()
     if not followed.add(cursor) { fail error.other("the pages go round in a circle") }
+    idle_pages = if items.size > known { 0 } else { idle_pages + 1 }
+    if idle_pages == max_idle_pages {
+      fail error.other("{max_idle_pages} pages in a row had nothing new")
+    }
+
     page = api.get_json<Page<T>>("/films/{film}/{list}?cursor={cursor}")
   }
 }

@@ -63,6 +63,15 @@ test "whatever an endless list repeats, the reading stops soon after its last ne
   expect http.sent.size <= rota.size + 1000
 }
 
+test "a list may have any number of pages with nothing new, if there are under 1,000 in a row" {
+  var http = web.FakeHttp {
+    replies: List.filled_by(3000, number => page("{number / 1000}", "\"c{number}\"")) + [page("")],
+  }
+
+  api = web.Client { site: web.site("https://vendor.example") }
+  with Http = edit http { expect fetch_pages<Int>(api, "tide", "jobs") == [0, 1, 2] }
+}
+
 test "a list that may be incomplete is refused, since the rest could have a rejection" {
   broken = each(
     web.reply(404),
