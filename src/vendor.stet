@@ -27,6 +27,11 @@ pub fn fetch_work(api: web.Client, film: Str) -> Map<Name, ShotWork> {
     }
   }
 
+  // A shot with neither isn't listed, or it would be reported as unneeded.
+  claim if succeeds {
+    every _, shot in result { shot.versions.size + shot.jobs.size > 0 }
+  }
+
   claim before fetch_list<Delivery>(_, _, _) { fetch_list<Job> returned _ }
 
   // The order matters. A job that's delivered during the run is seen as open, as a delivery or as
