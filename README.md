@@ -103,7 +103,8 @@ These hold for any answers that the servers give. Each is about a run that ends 
 - Moving shots or whole sequences anywhere among the reels changes no order. That's stated for films
   in which no reel is nested in another.
 - In any film, nor does moving them within, into or out of nested sequences, if each moved clip is
-  wholly in view before and after, and the speeds around it come to the same number of spares.
+  wholly in view before and after, and the speeds around it scale the spares alike, everywhere that
+  it's seen. A move from normal speed into a slowed sequence isn't one of those, and is only tested.
 
 ## What's checked on every run
 That answers have the right shape and ranges, that no sequence is nested in itself, that no page's

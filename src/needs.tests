@@ -180,6 +180,19 @@ test "moving clips never changes what's needed" (
   }
 }
 
+// The proof about moves leaves this out, since the reach changes, though the spares don't.
+test "moving a shot into a slowed or reversed sequence doesn't change what's needed" (
+  at: Small,
+  extra: Small,
+  spares: Small,
+) {
+  (start, frames, per) = each((0, 1, 2), (0, 24, 25), (30, -1, 1), (30, -2, 3))
+  moved = clip(shot("S"), at, extra + 1, 1001)
+  before = film([("reel1", [moved])])
+  after = film([("reel1", [clip(nested("scene"), 0, 60, start, frames, per)]), ("scene", [moved])])
+  expect needed(after, "S", spares) == needed(before, "S", spares)
+}
+
 test "swapping two shots inside a sped-up sequence doesn't change what's needed" {
   (start, frames) = each((0, 2), (0, 4), (39, -2))
   reel = [clip(nested("scene"), 0, 40 / frames.abs(), start, frames)]
