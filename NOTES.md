@@ -12,10 +12,25 @@ SPEC.md is a short brief, so these are decisions that the owner may want to chan
 - **Does a sped-up shot need the frames that it skips?** Here it does, so 20 frames at double speed
   need 40. Otherwise a move inside a sped-up sequence would create a new order.
 - **Is it still a move if the shot lands in a retimed or trimmed sequence?** Here that retimes or
-  trims it, so it can change an order, since rule 1 needs the longer spares. Spares are rounded up
-  at each level of nesting, so even speeds that cancel out, such as 2/3 around 3/2, can turn 8 into 9.
+  trims it, so it can change an order, since rule 1 needs the longer spares.
+- **Which rule wins where speeds cancel out?** Spares are rounded up at each level of nesting, so a
+  move into 2/3 around 3/2, or 25/24 around 24/25, turns 8 into 9. That orders two frames even if the
+  picture is the same, against rule 2. Rounding once would keep rule 2, and break rule 1: at some
+  places in 2/3 around 3/2, starting the shot 8 frames sooner does show the ninth.
 - **What if the spares run past the end of the plate?** Neither server says how long a plate is, so
-  they're still needed, even if their numbers are below zero.
+  they're still needed, even if their numbers are below zero. Such a shot can never be ready.
+- **Is a shot needed if it's just outside the used part of a nested sequence?** Here it's unneeded,
+  and its work can be paused, even if lengthening that part by the spares would bring it into view.
+  Moving a shot across that end trims it, so it can change an order.
+- **Should an unknown field in a clip be refused?** Here it's ignored, so that a server can add
+  fields. But a speed that's misspelled or outside `timing` is then taken as normal speed, and a shot
+  that's too short can be called ready. Refusing would stop the run whenever a field is added.
+- **Should a ready shot be flagged if the edit shows a newer version that's too short?** Here it
+  isn't, even if that version is approved, since editors cut in work in progress on purpose. It could
+  be listed to go back to the usable version.
+- **Which version does a job extend?** The vendor doesn't say, so a job's frames count toward
+  whichever version is being ordered. If v1 is rejected while its extension is open, the order for a
+  new version leaves out the extension's frames. Otherwise they might be paid for twice.
 
 ## Rules that must always hold
 1. A shot is ready only if one approved version has every frame that I need, spares included.
@@ -27,8 +42,6 @@ SPEC.md is a short brief, so these are decisions that the owner may want to chan
 
 ## Other rules
 - Every clip counts, even one that another track hides. The edit server leaves out disabled clips.
-- A shot that's wholly outside the used part of a nested sequence is unneeded, even if it's within
-  the spares of that part's end. Moving a shot across that end trims it, so it can change an order.
 - Frames between two uses of a shot aren't needed, apart from the spares.
 - Frames from two versions are never put together. An order extends the version that leaves least to
   order, then least to wait for, then an approved one, then the newest. It never extends one that's
@@ -45,6 +58,9 @@ SPEC.md is a short brief, so these are decisions that the owner may want to chan
   counts once.
 - The run also fails if one of the vendor's lists repeats a cursor, or goes on after 1,000 pages in a
   row with no new item.
-- Names are compared exactly. Frame numbers, with their spares, have to fit in 32 signed bits, and one
-  response in 16 MB, which is over 100,000 clips.
+- Names are compared exactly. The run fails if a film, revision or sequence is named `.` or `..`, or
+  has one of those as a part between slashes.
+- Frame numbers, with their spares, have to fit in 32 signed bits, and one response in 16 MB, which
+  is about 80,000 clips.
 - A call has 30 seconds, and is tried up to four times if it's lost or gets 429, 500, 502, 503 or 504.
+  It waits as Retry-After asks, but gives up if that comes to more than about two minutes.

@@ -84,9 +84,11 @@ These hold for any answers that the servers give. Each is about a run that ends 
 - No report is printed until all of that has been read. The review is of that cut and those lists,
   with the spares that were asked for.
 
-**The review** (src/review.stet, with "needed" defined in src/playback.stet)
+**The review** (src/review.stet and src/spares.stet, with "needed" defined in src/playback.stet)
 - The needed frames are exactly those that a reel shows, however they're nested or retimed, those
   that a sped-up clip skips, and the spares. Spares grow with speed, and are never fewer than asked for.
+- If a shot plays on, at either end, for as many frames of the film as there are spares, it shows
+  only needed frames.
 - Every shot that's needed or that the vendor has a version or a job for is reviewed once, and no
   other is. The review fails only if some spares don't fit in 32 bits.
 - A shot is ready exactly when one approved version, from the right plate, has every needed frame,
@@ -113,7 +115,8 @@ cursor comes up twice, and that a list's pages keep bringing new items.
 ## What's only tested
 - The calls themselves: their paths, tokens, cursors, retries and time limit, and reading their JSON.
   The proofs start from the records that those calls return.
-- That good answers are accepted, and that a run ends, and soon.
+- That good answers are accepted, and that a run ends, and soon. It won't if a server invents new
+  records forever, and it's slow if the nesting makes millions of separate stretches of frames.
 - Which version to extend when several could be, and that an exact repeat in a list counts once.
 - Which reels a shot is in, what to update in the edit, and the order of the rows.
 - The command line, and the text and JSON that are printed. The proofs stop at the review.
