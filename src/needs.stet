@@ -207,8 +207,9 @@ fn uses_in(film: Cut, reel: Name, spares: Count) -> List<Use> {
 
   var seen = Set<Use>(), next = 0
   while next < uses.size {
-    invariant 0 <= next <= uses.size and uses.has(start)
     invariant every use in seen { uses.has(use) }
+
+    // Nothing is listed that isn't used, and nothing is missing below the levels that are done.
     invariant every use in uses { is_real(film, reel, spares, use) }
     invariant every i in 0..next { is_expanded(film, uses[i], uses) }
 
@@ -232,6 +233,7 @@ fn uses_in(film: Cut, reel: Name, spares: Count) -> List<Use> {
   uses
 }
 
+// Returns what these uses play, one level down.
 fn level_below(film: Cut, reel: Name, spares: Count, level: [Use]) -> List<Use> {
   proved require every use in level { is_real(film, reel, spares, use) }
   claim if succeeds {

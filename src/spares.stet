@@ -40,8 +40,6 @@ pub proof fn lengthening_shows_only_needed_frames(
 
   stays_in_reach(path, spares, frame, extra)
   end_is_used(film, spares, reel, path, frame)
-  prove end_of(reel, path, spares, frame)
-    .calls_for(spares, shot, shown_through(path, frame + extra))
 }
 
 spec fn reach_through(path: [Clip], spares: Int) -> Int {

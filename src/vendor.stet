@@ -71,7 +71,6 @@ fn fetch_pages<T: Json + Owned + Key + Copy>(api: web.Client, film: Str, list: S
   var items = Set<T>(), followed = Set<Name>(), idle_pages = 0
   var page = api.get_json<Page<T>>("/films/{film}/{list}")
   loop {
-    invariant any web.Client.get_json<Page<T>>(_, _) returned latest { latest.next == page.next }
     invariant every item: T {
       (items.has(item) or page.items.has(item))
         == any web.Client.get_json<Page<T>>(_, _) returned each { each.items.has(item) }

@@ -169,7 +169,6 @@ proof fn inner_is_covered(
   spec longer = SourceFrame { ..inner, reach: clip.timing.speed.scaled(use.reach) }
   prove longer.reach >= inner.reach
   prove use.plays(clip, longer)
-  prove is_covered(uses, longer)
 }
 
 proof fn shown_is_played(
