@@ -205,6 +205,7 @@ fn uses_in(film: Cut, reel: Name, spares: Count) -> List<Use> {
     playback.reel_is_used(film, reel, spares, used)
   }
 
+  // A use that's met again at a lower level isn't expanded again.
   var seen = Set<Use>(), next = 0
   while next < uses.size {
     invariant every use in seen { uses.has(use) }
