@@ -20,6 +20,7 @@ shared type Servers {
   approvals: List<Approval>,
   hiccups: List<Int> = [],            // statuses for the next calls
   calls_until_delivery: Int? = none,  // how many calls the vendor answers before it delivers j1
+  rewrites: List<(Text, Text)> = [],  // what to replace in each answer, and with what
 }
 
 Servers is Peers {
@@ -37,23 +38,25 @@ Servers is Peers {
       }
     }
 
-    if request.route.size < 4 or request.route[2] != "tide" { return FakeResponse { status: 404 } }
-    match (request.peer, request.route[3..]) {
-      ("edit", ["revisions", "latest" | "r7"]) => FakeResponse {
-        body: `{"id":"r7","reels":["reel1","reel2"]}`,
-      }
-      ("edit", ["revisions", "r7", "sequences", id]) if @sequences.has(id) => FakeResponse {
-        body: json.object()
-          .put("id", id)
-          .put("revision", "r7")
-          .put("clips", @sequences[id])
-          .finish(),
-      }
-      ("vendor", ["jobs"]) => page_of(@jobs, request)
-      ("vendor", ["deliveries"]) => page_of(@deliveries, request)
-      ("vendor", ["approvals"]) => page_of(@approvals, request)
-      else => FakeResponse { status: 404 }
+    var response = @answer(request)
+    for (from, to) in @rewrites { response.body = response.body.replace(from, to) }
+    response
+  }
+}
+
+fn Servers.answer(self, request: PeerRequest) -> FakeResponse {
+  if request.route.size < 4 or request.route[2] != "tide" { return FakeResponse { status: 404 } }
+  match (request.peer, request.route[3..]) {
+    ("edit", ["revisions", "latest" | "r7"]) => FakeResponse {
+      body: `{"id":"r7","reels":["reel1","reel2"]}`,
     }
+    ("edit", ["revisions", "r7", "sequences", id]) if @sequences.has(id) => FakeResponse {
+      body: json.object().put("id", id).put("revision", "r7").put("clips", @sequences[id]).finish(),
+    }
+    ("vendor", ["jobs"]) => page_of(@jobs, request)
+    ("vendor", ["deliveries"]) => page_of(@deliveries, request)
+    ("vendor", ["approvals"]) => page_of(@approvals, request)
+    else => FakeResponse { status: 404 }
   }
 }
 
@@ -321,5 +324,80 @@ test "moving shots to another reel creates no order" {
     Peers.sequences["reel1"] = []
     Peers.sequences["reel2"] = moved
     expect run_command("tide").stdout == full_report.replace("reel1", "reel2")
+  })
+}
+
+// ## A film of one shot
+
+// The vendor has done nothing for it yet.
+fn start_film(take reel1: List<Clip>, take reel2: List<Clip> = []) {
+  Peers.sequences = Map.of_pairs([("reel1", reel1), ("reel2", reel2)])
+  Peers.jobs = []
+  Peers.deliveries = []
+  Peers.approvals = []
+}
+
+fn deliver_approved(version: Size, first: Frame, last: Frame) {
+  Peers.deliveries.push(delivered("a", version, first, last))
+  Peers.approvals.push(decided(version, "a", version))
+}
+
+// Each row of the report, after its section's title, with one space between columns.
+fn findings() -> List<Text> {
+  run = run_command("tide")
+  expect run.exit_code == 0
+  run.stdout.split_text("\n\n").list()[1..].flat_map(section => {
+    lines = section.lines()
+    lines[2..].map(row => "{lines[0]}: {row.words().list().join(" ")}")
+  })
+}
+
+// What a run says as it fails, with no report.
+fn complaint() -> Text {
+  run = run_command("tide")
+  expect run.exit_code == 1 and run.stdout == ""
+  run.stderr
+}
+
+test "a speed that's misspelled or misplaced stops the run" {
+  with_servers(() => {
+    start_film([clip(shot("a"), 0, 24, 1009)])
+    deliver_approved(1, 1001, 1040)
+    (neighbor, name, path) = each(
+      (`"at"`, `"Speed"`, "clips[0].timing.Speed"),
+      (`"timing"`, `"speed"`, "clips[0].speed"),
+      (`"type"`, `"speed"`, "clips[0].source.speed"),
+    )
+    Peers.rewrites = [
+      (`,"speed":{"frames":1,"per":1}`, ""),
+      (neighbor, name + `:{"frames":2,"per":1},` + neighbor),
+    ]
+    expect complaint().starts_with("cutcheck: can't read sequence reel1: \"{path}\": ")
+  })
+}
+
+test "the same speed in its right place makes the shot too short" {
+  with_servers(() => {
+    start_film([clip(shot("a"), 0, 24, 1009, 2)])
+    deliver_approved(1, 1001, 1040)
+    expect findings() == [
+      "Shots: a too short - reel1 993..1072 of A",
+      "To order: a A extension of v1 40 993..1000, 1041..1072",
+    ]
+  })
+}
+
+test "unknown fields outside clips are ignored, from both servers" {
+  with_servers(() => {
+    start_film([clip(shot("a"), 0, 24, 1009)])
+    deliver_approved(1, 1001, 1040)
+    Peers.jobs = [taken("j1", "a", 1001, 1040, :closed)]
+
+    // Every object outside the clip starts with one of these.
+    for name in [`"id"`, `"items"`, `"shot"`, `"first"`] {
+      Peers.rewrites.push((`{` + name, `{"note":"x",` + name))
+    }
+
+    expect findings() == ["Shots: a ready v1 reel1 1001..1040 of A"]
   })
 }
