@@ -1,4 +1,4 @@
-import ./samples { clip, nested, shot }
+import ./samples { Small, clip, nested, shot }
 
 fn revision_reply(reels: Str) -> web.SendResult {
   web.reply(200, `{"id":"r7","reels":` + reels + "}")
@@ -91,4 +91,55 @@ test "a revision with no reels, or with a loop, is refused" {
 test "a revision that's only called latest is refused, since it could change between reels" {
   expect refusal([web.reply(200, `{"id":"latest","reels":["reel1"]}`)])
     == "the latest revision has no id of its own"
+}
+
+// What the user is told if the only reel has these clips.
+fn refusal_of_clips(clips: [Text]) -> Text {
+  body = `{"id":"reel1","revision":"r7","clips":[` + clips.join(",") + "]}"
+  refusal([revision_reply(`["reel1"]`), web.reply(200, body)])
+}
+
+// Each of these has every field that README.md gives it, so any other is unknown.
+const full_clips: List<Text> = [
+  `{"type":"shot","id":"S","plate":"A","version":1}`,
+  `{"type":"sequence","id":"scene"}`,
+  `{"type":"footage"}`,
+].map(
+  source => `{"source":`
+    + source
+    + `,"timing":{"at":0,"length":9,"source_start":1,"speed":{"frames":1,"per":1}}}`
+)
+
+// Adds the field to each object of each kind of clip in turn, after some good clips.
+fn expect_refused_everywhere(name: Str, value: Str, good_clips: Small) {
+  for full in full_clips {
+    for at in 0..full.size {
+      if full[at] != '{' { continue }
+      odd = "{full[..at + 1]}{json.quote(name)}:{value},{full[at + 1..]}"
+      message = refusal_of_clips(List.filled(good_clips, full_clips[0]) + [odd])
+      expect message.starts_with("can't read sequence reel1: \"clips[{good_clips}].")
+      expect message.contains(".{name}\": ")
+    }
+  }
+}
+
+type Letters = List<Lowercase> where 1 <= it.size <= 20
+type Lowercase = u8 where 'a' <= it <= 'z'
+
+test "one more field, anywhere in any clip, is refused by name" (
+  letters: Letters,
+  value: json.Sample,
+  good_clips: Small,
+) {
+  name = letters.map(letter => "{Char(letter)}").join("")
+  expect_refused_everywhere(name, value.tree().json(), good_clips)
+}
+
+test "a known field is refused in another place, or a second time in its own" {
+  names = "source timing type id plate version at length source_start speed frames per"
+  for name in names.words() { expect_refused_everywhere(name, "null", 1) }
+}
+
+test "a clip's whole numbers may have a point, as Python writes them" {
+  expect refusal_of_clips([full_clips[0].replace(":1", ":1.0")]) == "no failure"
 }
