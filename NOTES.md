@@ -22,9 +22,6 @@ SPEC.md is a short brief, so these are decisions that the owner may want to chan
 - **Is a shot needed if it's just outside the used part of a nested sequence?** Here it's unneeded,
   and its work can be paused, even if lengthening that part by the spares would bring it into view.
   Moving a shot across that end trims it, so it can change an order.
-- **Should an unknown field in a clip be refused?** Here it's ignored, so that a server can add
-  fields. But a speed that's misspelled or outside `timing` is then taken as normal speed, and a shot
-  that's too short can be called ready. Refusing would stop the run whenever a field is added.
 - **Should a ready shot be flagged if the edit shows a newer version that's too short?** Here it
   isn't, even if that version is approved, since editors cut in work in progress on purpose. It could
   be listed to go back to the usable version.
@@ -39,6 +36,7 @@ SPEC.md is a short brief, so these are decisions that the owner may want to chan
 4. Every frame that the film shows is counted as needed, however it's nested or sped up.
 5. An order has every frame that's still missing, and none that I don't need or that's on order.
 6. I'm never told to pause work on a frame that the cut needs.
+7. No report comes from an edit with a clip that the program only partly understood.
 
 ## Other rules
 - Every clip counts, even one that another track hides. The edit server leaves out disabled clips.

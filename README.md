@@ -68,6 +68,8 @@ Both answer GET requests with JSON. demo/tide.json has a sample of each record.
   `sequence`, with `id`; or `footage`, for anything else.
 - A `timing` is `{at, length, source_start}`, and optionally a `speed`, such as
   `{"frames": 3, "per": 2}` for 150%. With `frames` below zero it's reversed, and at zero it's frozen.
+- Any other field, anywhere inside a clip, fails the run, since it might change what the clip plays.
+  The message names the sequence and the field. Outside clips, unknown fields are ignored.
 - `frames` is a list of `{first, last}`, with both ends included, numbered as in the plate.
 - A page is `{items, next}`. `next` is null on the last page, and is otherwise sent back as `?cursor=`.
 
@@ -109,12 +111,12 @@ These hold for any answers that the servers give. Each is about a run that ends 
   it's seen. A move from normal speed into a slowed sequence isn't one of those, and is only tested.
 
 ## What's checked on every run
-That answers have the right shape and ranges, that no sequence is nested in itself, that no page's
-cursor comes up twice, and that a list's pages keep bringing new items.
+That answers have the right shape and ranges, that no clip has an unknown field, that no sequence is
+nested in itself, that no page's cursor comes up twice, and that a list's pages keep bringing new items.
 
 ## What's only tested
-- The calls themselves: their paths, tokens, cursors, retries and time limit, and reading their JSON.
-  The proofs start from the records that those calls return.
+- The calls themselves: their paths, tokens, cursors, retries and time limit, and reading their JSON,
+  which includes finding a clip's unknown fields. The proofs start from the records that are read.
 - That good answers are accepted, and that a run ends, and soon. It won't if a server invents new
   records forever, and it's slow if the nesting makes millions of separate stretches of frames.
 - Which version to extend when several could be, and that an exact repeat in a list counts once.

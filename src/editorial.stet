@@ -1,18 +1,22 @@
 // The cutting room's server, which has every revision of the edit.
 import error
-import json { Json }
+import json { Json, RawJson }
 import tasks
 import web
+import ./clips_json
 import ./cut { Clip, Cut, Name }
 
 const max_calls_at_once = 8
 
 data Revision is Json { id: Name, reels: List<Name> }
-data Sequence is Json { id: Text, revision: Text, clips: List<Clip> }
+data Sequence is Json { id: Text, revision: Text, clips: RawJson }
 
 spec fn was_read(revision: Str, id: Str, clips: [Clip]) -> Bool {
   any web.Client.get_json<Sequence>(_, _) returned sequence {
-    sequence.revision == revision and sequence.id == id and sequence.clips == clips
+    sequence.revision == revision
+      and sequence.id == id
+      and clips_json.decode(sequence.clips) returns decoded
+      and decoded == clips
   }
 }
 
@@ -54,11 +58,11 @@ pub fn fetch_cut(api: web.Client, film: Str, wanted: Str) -> Cut {
     fetched = tasks.map(
       unread,
       max_tasks: max_calls_at_once,
-      id => fetch_sequence(api, film, revision.id, id),
+      id => (Text(id), fetch_clips(api, film, revision.id, id)),
     )
-    prove every sequence in fetched { was_read(revision.id, sequence.id, sequence.clips) }
-    nested = Set.of(fetched.flat_map(sequence => cut.nested_ids(sequence.clips)))
-    for sequence in take fetched { sequences[sequence.id] = sequence.clips }
+    prove every sequence in fetched { was_read(revision.id, sequence.0, sequence.1) }
+    nested = Set.of(fetched.flat_map(((_, clips)) => cut.nested_ids(clips)))
+    for (id, clips) in take fetched { sequences[id] = clips }
     unread = nested.keys().filter(id => not sequences.has(id))
   }
 
@@ -67,9 +71,8 @@ pub fn fetch_cut(api: web.Client, film: Str, wanted: Str) -> Cut {
   }
 }
 
-fn fetch_sequence(api: web.Client, film: Str, revision: Str, id: Str) -> Sequence {
-  claim if succeeds { result.id == id and result.revision == revision }
-  claim if succeeds { was_read(revision, id, result.clips) }
+fn fetch_clips(api: web.Client, film: Str, revision: Str, id: Str) -> List<Clip> {
+  claim if succeeds { was_read(revision, id, result) }
 
   sequence = api.get_json<Sequence>("/films/{film}/revisions/{revision}/sequences/{id}") catch e {
     fail error.other("can't read sequence {id}: {e}")
@@ -81,5 +84,5 @@ fn fetch_sequence(api: web.Client, film: Str, revision: Str, id: Str) -> Sequenc
     )
   }
 
-  sequence
+  clips_json.decode(sequence.clips) catch e { fail error.other("can't read sequence {id}: {e}") }
 }

@@ -5,7 +5,7 @@ fn revision_reply(reels: Str) -> web.SendResult {
 }
 
 fn sequence_reply(id: Str, clips: [Clip], revision: Str = "r7") -> web.SendResult {
-  web.reply(200, json.encode(Sequence { id, revision, clips: copy clips }))
+  web.reply(200, json.encode(Sequence { id, revision, clips: json.encode_raw(clips) }))
 }
 
 fn fetch_from(edit http: web.FakeHttp, wanted: Str = "latest") -> Cut {
@@ -118,7 +118,8 @@ fn expect_refused_everywhere(name: Str, value: Str, good_clips: Small) {
       odd = "{full[..at + 1]}{json.quote(name)}:{value},{full[at + 1..]}"
       message = refusal_of_clips(List.filled(good_clips, full_clips[0]) + [odd])
       expect message.starts_with("can't read sequence reel1: \"clips[{good_clips}].")
-      expect message.contains(".{name}\": ")
+      path = message.split('"').list()[1]
+      expect path.split('.').has(name)
     }
   }
 }
@@ -135,9 +136,18 @@ test "one more field, anywhere in any clip, is refused by name" (
   expect_refused_everywhere(name, value.tree().json(), good_clips)
 }
 
+const known_fields = "source timing type id plate version at length source_start speed frames per"
+
 test "a known field is refused in another place, or a second time in its own" {
-  names = "source timing type id plate version at length source_start speed frames per"
-  for name in names.words() { expect_refused_everywhere(name, "null", 1) }
+  value = each("null", `{}`)
+  for name in known_fields.words() { expect_refused_everywhere(name, value, 1) }
+}
+
+test "a misspelled field is named, even if the clip can't do without it" {
+  for name in known_fields.words() {
+    odd = full_clips[0].replace("\"{name}\"", "\"{name}x\"")
+    expect refusal_of_clips([odd]).contains(".{name}x\": ")
+  }
 }
 
 test "a clip's whole numbers may have a point, as Python writes them" {
