@@ -401,3 +401,28 @@ test "unknown fields outside clips are ignored, from both servers" {
     expect findings() == ["Shots: a ready v1 reel1 1001..1040 of A"]
   })
 }
+
+fn start_with_v2_cut_in() {
+  start_film([clip(:shot(Shot { id: "a", plate: "A", version: 2 }), 0, 24, 1009)])
+  deliver_approved(1, 1001, 1040)
+}
+
+test "a final that's cut in and too short is to be replaced by the usable version" {
+  with_servers(() => {
+    start_with_v2_cut_in()
+    (first, last) = each((1015, 1020), (1002, 1040))
+    deliver_approved(2, first, last)
+    expect findings()
+      == ["Shots: a ready v1 reel1 1001..1040 of A", "To update in the edit: a v2 v1"]
+    expect run_command("tide --json").stdout
+      .contains(`"usable_versions":[1],"superseded_versions":[2],`)
+  })
+}
+
+test "work in progress that's cut in and too short is left alone" {
+  with_servers(() => {
+    start_with_v2_cut_in()
+    Peers.deliveries.push(delivered("a", 2, 1015, 1020))
+    expect findings() == ["Shots: a ready v1 reel1 1001..1040 of A"]
+  })
+}
