@@ -49,6 +49,7 @@ pub spec fn ShotReview.is_right(
     and @lists_needless(shot_needs, jobs)
     and @has_right_plan(shot_needs, versions, jobs)
     and @lists_stalled(jobs)
+    and @lists_superseded(shot_needs, versions)
 }
 
 spec fn lists_needed(needed: [(Name, Frames)], shot_needs: [Need]) -> Bool {
@@ -102,6 +103,23 @@ spec fn ShotReview.lists_stalled(self, jobs: [Job]) -> Bool {
     }
 }
 
+// A version may stay in the cut if no newer one is usable, and it's usable or in progress itself.
+spec fn ShotReview.lists_superseded(self, shot_needs: [Need], versions: [Version]) -> Bool {
+  every number: VersionNumber {
+    @superseded.has(number)
+      == (@status is :ready
+        and (any need in shot_needs { need.shot.version == number })
+        and ((any newer in @usable { newer.number > number }) or any version in versions {
+          version.number == number and is_unfit(version, shot_needs)
+        }))
+  }
+}
+
+spec fn is_unfit(version: Version, shot_needs: [Need]) -> Bool {
+  not is_usable(version, shot_needs)
+    and not (version.standing is :pending and is_only_plate(version.plate, shot_needs))
+}
+
 // Whether some reel shows this frame of the shot, through at most `depth` sequences.
 spec fn is_on_screen(film: Cut, shot: Shot, frame: Int, at: Frame, depth: Int) -> Bool {
   any reel in film.reels {
@@ -116,6 +134,16 @@ spec fn is_safe(review: ShotReview, shot: Shot, frame: Int) -> Bool {
       version.standing is :approved and version.plate == shot.plate and version.frames.has(frame)
     }
     and every job in review.pause { job.plate != shot.plate or not is_among(frame, job.frames) }
+}
+
+// Whether the review says "ready", and says nothing of a final that's cut in here and won't do.
+spec fn hides_bad_final(review: ShotReview, shot: Shot, versions: [Version]) -> Bool {
+  review.status is :ready and any version in versions {
+    shot.version == version.number
+      and version.standing is :approved
+      and not review.usable.has(version)
+      and not review.superseded.has(version.number)
+  }
 }
 
 // ## Reviewing
@@ -160,6 +188,17 @@ pub fn of_film(film: Cut, work_by_shot: Map<Name, ShotWork>, spares: Count) -> L
             and is_on_screen(film, shot, frame, at, depth)
             and -spares <= spare <= spares {
           is_safe(review, shot, frame + spare)
+        }
+      }
+    }
+  }
+
+  // Each approved version of a ready shot that's on screen is usable, or is listed to update.
+  claim if succeeds {
+    every review in result {
+      every shot: Shot, frame: Int, at: Frame, depth: Int {
+        if shot.id == review.shot and is_on_screen(film, shot, frame, at, depth) {
+          not hides_bad_final(review, shot, versions_of(work_by_shot, review.shot))
         }
       }
     }
