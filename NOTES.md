@@ -22,9 +22,6 @@ SPEC.md is a short brief, so these are decisions that the owner may want to chan
 - **Is a shot needed if it's just outside the used part of a nested sequence?** Here it's unneeded,
   and its work can be paused, even if lengthening that part by the spares would bring it into view.
   Moving a shot across that end trims it, so it can change an order.
-- **Should a ready shot be flagged if the edit shows a newer version that's too short?** Here it
-  isn't, even if that version is approved, since editors cut in work in progress on purpose. It could
-  be listed to go back to the usable version.
 - **Which version does a job extend?** The vendor doesn't say, so a job's frames count toward
   whichever version is being ordered. If v1 is rejected while its extension is open, the order for a
   new version leaves out the extension's frames. Otherwise they might be paid for twice.
@@ -37,6 +34,7 @@ SPEC.md is a short brief, so these are decisions that the owner may want to chan
 5. An order has every frame that's still missing, and none that I don't need or that's on order.
 6. I'm never told to pause work on a frame that the cut needs.
 7. No report comes from an edit with a clip that the program only partly understood.
+8. If a ready shot has nothing to update, every approved version of it that the film shows is usable.
 
 ## Other rules
 - Every clip counts, even one that another track hides. The edit server leaves out disabled clips.
@@ -49,8 +47,7 @@ SPEC.md is a short brief, so these are decisions that the owner may want to chan
 - A job goes on if the cut needs any of its frames, even if the shot is ready.
 - If two reviews of a version have the same id, a rejection wins. A review of a version that wasn't
   delivered is ignored.
-- A ready shot is listed to update if the edit shows a version that's older than the newest usable
-  one, or that's rejected or outdated. Any other newer version is left alone.
+- A version that's listed to update is to be replaced by the newest usable one, even if that's older.
 - The run fails if a revision has no reels, a sequence is nested in itself, a clip's type is unknown,
   a job has no frames, or a job or version is listed twice with different details. An exact repeat
   counts once.

@@ -102,6 +102,9 @@ These hold for any answers that the servers give. Each is about a run that ends 
 - An active job can be paused exactly when none of its frames is needed. A paused job is to be resumed
   exactly when it has a needed frame that's in neither the version to extend nor an active job.
   With mixed plates, none is resumed.
+- A version that's cut in is listed to update exactly when its shot is ready, and it's older than a
+  usable version, rejected, outdated, or approved but short of a needed frame. So if a ready shot has
+  nothing to update, every approved version of it that the film shows is usable.
 
 **Moving shots** (src/moving.stet)
 - Moving shots or whole sequences anywhere among the reels changes no order. That's stated for films
@@ -120,7 +123,7 @@ nested in itself, that no page's cursor comes up twice, and that a list's pages 
 - That good answers are accepted, and that a run ends, and soon. It won't if a server invents new
   records forever, and it's slow if the nesting makes millions of separate stretches of frames.
 - Which version to extend when several could be, and that an exact repeat in a list counts once.
-- Which reels a shot is in, what to update in the edit, and the order of the rows.
+- Which reels a shot is in, which version to update to, and the order of the rows.
 - The command line, and the text and JSON that are printed. The proofs stop at the review.
 
 test/feature.py compares the built program with a plain model on a film of 5,000 shots, which takes

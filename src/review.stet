@@ -103,18 +103,22 @@ spec fn ShotReview.lists_stalled(self, jobs: [Job]) -> Bool {
     }
 }
 
-// A version may stay in the cut if no newer one is usable, and it's usable or in progress itself.
 spec fn ShotReview.lists_superseded(self, shot_needs: [Need], versions: [Version]) -> Bool {
   every number: VersionNumber {
-    @superseded.has(number)
-      == (@status is :ready
-        and (any need in shot_needs { need.shot.version == number })
-        and ((any newer in @usable { newer.number > number }) or any version in versions {
-          version.number == number and is_unfit(version, shot_needs)
-        }))
+    @superseded.has(number) == is_superseded(number, shot_needs, versions)
   }
 }
 
+// Whether it's cut in, and is older than a usable version or is unfit while another is usable.
+spec fn is_superseded(number: VersionNumber, shot_needs: [Need], versions: [Version]) -> Bool {
+  (any need in shot_needs { need.shot.version == number }) and any better in versions {
+    is_usable(better, shot_needs)
+      and (better.number > number
+        or any version in versions { version.number == number and is_unfit(version, shot_needs) })
+  }
+}
+
+// Whether it's neither usable nor work in progress.
 spec fn is_unfit(version: Version, shot_needs: [Need]) -> Bool {
   not is_usable(version, shot_needs)
     and not (version.standing is :pending and is_only_plate(version.plate, shot_needs))
@@ -217,6 +221,21 @@ pub fn of_film(film: Cut, work_by_shot: Map<Name, ShotWork>, spares: Count) -> L
     needs_are_split(all_needs, film, spares, review.shot)
   }
 
+  prove every review in reviews {
+    every need in all_needs {
+      if need.shot.id == review.shot {
+        not hides_bad_final(review, need.shot, versions_of(work_by_shot, review.shot))
+      }
+    }
+  } by {
+    no_final_is_hidden(
+      review,
+      needs_of(all_needs, review.shot),
+      versions_of(work_by_shot, review.shot),
+      jobs_of(work_by_shot, review.shot),
+    )
+  }
+
   reviews
 }
 
@@ -266,11 +285,7 @@ fn of_shot(shot: Name, shot_needs: [Need], shot_work: ShotWork) -> ShotReview {
 
   usable =
     status.usable_versions(shot_needs, shot_work.versions).sorted_by(version => -version.number)
-  superseded = if usable.first() is some(newest) {
-    superseded_by(newest, shot_needs, shot_work.versions)
-  } else {
-    []
-  }
+  superseded = superseded_by(usable, shot_needs, shot_work.versions)
 
   ShotReview {
     shot,
@@ -292,14 +307,29 @@ fn frames_by_plate(shot_needs: [Need]) -> List<(Name, Frames)> {
   plates.map(plate => (plate, status.frames_wanted(plate, shot_needs)))
 }
 
-// Returns the versions in the cut that are older than this one, or that can never be used. A newer
-// one that may yet be used is left alone, since editors cut in work in progress on purpose.
-fn superseded_by(newest: Version, shot_needs: [Need], versions: [Version]) -> List<VersionNumber> {
+// Returns the versions in the cut that the newest usable one should replace. One that's newer and
+// still to be reviewed is left alone, since editors cut in work in progress on purpose.
+fn superseded_by(
+  usable: [Version],
+  shot_needs: [Need],
+  versions: [Version],
+) -> List<VersionNumber> {
+  proved require every version: Version {
+    usable.has(version) == (versions.has(version) and is_usable(version, shot_needs))
+  }
+
+  claim every number: VersionNumber {
+    result.has(number) == is_superseded(number, shot_needs, versions)
+  }
+
+  newest = usable.max_by(version => version.number) else return []
   cut_in = Set.of(shot_needs.filter_map(need => need.shot.version)).keys().sorted()
   cut_in.filter(
     number => number < newest.number
       or versions.any(
-        version => version.number == number and not status.is_candidate(version, newest.plate)
+        version => version.number == number
+          and (not status.is_candidate(version, newest.plate)
+            or (version.standing is :approved and not usable.has(version)))
       )
   )
 }

@@ -50,6 +50,8 @@ fn superseded_with(cut_in: VersionNumber?) -> List<VersionNumber> {
     version(3, :pending, 0, 99),
     version(4, :rejected, 0, 99),
     version(5, :approved, 0, 99, "B"),
+    version(6, :approved, 13, 99),
+    version(7, :pending, 13, 99),
   ]
   whole = film([("reel1", [clip(:shot(Shot { id: "S", plate: "A", version: cut_in }), 0, 10, 20)])])
   of_film(whole, work_on_s(versions, []), 8)[0].superseded
@@ -62,6 +64,9 @@ test superseded_with {
   3    => []
   4    => [4]
   5    => [5]
+  6    => [6]
+  7    => []
+  8    => []
 }
 
 test "a shot that's used many times lists each reel and each superseded version once" {

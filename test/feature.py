@@ -37,6 +37,7 @@ def sequence(shot_count, nested):
     clips = []
     for i in range(shot_count):
         source = {"type": "shot", "id": f"s{rng.randrange(SHOTS)}", "plate": any_plate(0.02)}
+        source["version"] = rng.choice([None, *range(8)])
         clips.append(clip(source, i * 30, rng.randint(1, 40), rng.randint(1001, 1060)))
     for name in nested:
         source = {"type": "sequence", "id": name}
@@ -74,6 +75,7 @@ rng.shuffle(deliveries)
 # ## The model
 
 needed = collections.defaultdict(lambda: collections.defaultdict(set))
+cut_in = collections.defaultdict(set)
 
 
 def play(name, window, reach):
@@ -93,6 +95,7 @@ def play(name, window, reach):
         else:
             margin = max(inner_reach, SPARES)
             needed[source["id"]][source["plate"]].update(range(min(used) - margin, max(used) + margin + 1))
+            cut_in[source["id"]].add(source["version"])
 
 
 def frames_in(spans):
@@ -115,7 +118,7 @@ def check(entry, versions, shot_jobs):
     assert entry["pause_jobs"] == pause, entry
     if len(plates) != 1:
         assert entry["status"] == ("mixed_plates" if plates else "unneeded"), entry
-        assert entry["usable_versions"] == entry["order"] == entry["resume_jobs"] == [], entry
+        assert entry["usable_versions"] == entry["order"] == entry["resume_jobs"] == entry["superseded_versions"] == [], entry
         return
 
     [(plate, wanted)] = plates.items()
@@ -127,6 +130,11 @@ def check(entry, versions, shot_jobs):
                (versions, "outdated"), (True, "not_delivered")]
     assert entry["status"] == next(status for found, status in reasons if found), entry
     assert entry["usable_versions"] == usable, entry
+
+    in_progress = {number for number in alive if (shot, number) not in standing}
+    unfit = {each["version"] for each in versions} - in_progress - set(usable)
+    superseded = [number for number in cut_in[shot] - {None} if usable and (number < usable[0] or number in unfit)]
+    assert entry["superseded_versions"] == sorted(superseded), entry
 
     def in_jobs(state):
         return {job["id"]: frames_in(job["frames"]) for job in shot_jobs if (job["plate"], job["state"]) == (plate, state)}

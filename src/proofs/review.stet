@@ -21,6 +21,16 @@ spec fn is_safe_for(review: ShotReview, all_needs: [Need]) -> Bool {
   }
 }
 
+proof fn no_final_is_hidden(
+  review: ShotReview,
+  shot_needs: [Need],
+  versions: [Version],
+  jobs: [Job],
+) {
+  require review.is_right(shot_needs, versions, jobs)
+  claim every need in shot_needs { not hides_bad_final(review, need.shot, versions) }
+}
+
 pub proof fn only_one_plan_is_right(
   one: ShotReview,
   other: ShotReview,
