@@ -426,3 +426,26 @@ test "work in progress that's cut in and too short is left alone" {
     expect findings() == ["Shots: a ready v1 reel1 1001..1040 of A"]
   })
 }
+
+// The clip starts on frame 0, v1 has all that it needs from there, and j1 has the spares before it.
+fn start_at_head_of_plate() {
+  start_film([clip(shot("a"), 0, 24, 0)])
+  deliver_approved(1, 0, 31)
+  Peers.jobs = [taken("j1", "a", -8, -1)]
+}
+
+// The edit server sends this JSON as every shot's `plate_frames`.
+fn send_plate_frames(value: Str) {
+  Peers.rewrites = [(`"type":"shot"`, `"type":"shot","plate_frames":` + value)]
+}
+
+test "spares that were never shot aren't needed, and work on them can be paused" {
+  with_servers(() => {
+    start_at_head_of_plate()
+    send_plate_frames(`{"first":0,"last":99}`)
+    expect findings() == [
+      "Shots: a ready v1 reel1 0..31 of A",
+      "Can be paused: j1 a A -8..-1 the frames aren't in the cut",
+    ]
+  })
+}
