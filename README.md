@@ -64,8 +64,12 @@ Both answer GET requests with JSON. demo/tide.json has a sample of each record.
 | vendor | `/deliveries` | pages of `{shot, version, plate, frames}` |
 | vendor | `/approvals` | pages of `{id, shot, version, decision}`, with `approved` or `rejected`. A later one has a higher id |
 
-- A `source` has a `type`: `shot`, with `id`, `plate` and optionally the `version` that's cut in;
-  `sequence`, with `id`; or `footage`, for anything else.
+- A `source` has a `type`: `shot`, with `id`, `plate`, and optionally the `version` that's cut in and
+  `plate_frames`; `sequence`, with `id`; or `footage`, for anything else, with no other field.
+- `plate_frames` is `{first, last}`, the frames that the plate has, with both ends included, or null.
+  The run fails if `first` is above `last`, or if the clip shows a frame outside them anywhere in its
+  length, even a part that nesting hides. The message names the sequence and the clip, counting from
+  `clips[0]`.
 - A `timing` is `{at, length, source_start}`, and optionally a `speed`, such as
   `{"frames": 3, "per": 2}` for 150%. With `frames` below zero it's reversed, and at zero it's frozen.
 - Any other field, anywhere inside a clip, fails the run, since it might change what the clip plays.

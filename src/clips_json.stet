@@ -28,11 +28,13 @@ fn check_fields(clip: Node) {
   // If there's no type, it may be what's misspelled. An unknown one is refused as it's decoded.
   source = clip.at("source")
   match source.at("type").as_text() {
-    some("shot") | none => allow_only(source, ["type", "id", "plate", "version"])
+    some("shot") | none => allow_only(source, ["type", "id", "plate", "version", "plate_frames"])
     some("sequence") => allow_only(source, ["type", "id"])
     some("footage") => allow_only(source, ["type"])
     else => {}
   }
+
+  allow_only(source.at("plate_frames"), ["first", "last"])
 }
 
 // What's missing, or isn't an object, is left for the decoder to judge.

@@ -1,6 +1,7 @@
 // One revision of a film's edit.
 import graph
 import json { Json }
+import ./frames { Span }
 import ./timing { Timing }
 
 pub type Name = Text where not it.is_empty(), "can't be empty"
@@ -8,7 +9,8 @@ pub type VersionNumber = Int where it >= 0
 
 // An effects shot. Its frames are numbered as in its plate, which is the camera take that the
 // effects are added to. `version` is the delivery that the editors have cut in, if there is one.
-pub data Shot { id: Name, plate: Name, version: VersionNumber? = none }
+// `plate_frames` is all that the plate has, if this clip says.
+pub data Shot { id: Name, plate: Name, version: VersionNumber? = none, plate_frames: Span? = none }
 pub data Nested { id: Name }
 
 // `footage` is anything that needs no effects.
@@ -16,9 +18,23 @@ pub type Source = shot(Shot) | sequence(Nested) | footage
 
 // Clips may overlap, as they do on separate tracks or in a dissolve.
 pub data Clip { source: Source, timing: Timing }
+  where fits_its_plate(source, timing), "shows a frame outside its plate_frames"
 
 pub Source is Json { tag = :member("type") }
 pub Clip is Json
+
+pub spec fn Shot.plate_has(self, frame: Int) -> Bool {
+  if @plate_frames is some(span) { span.has(frame) } else { true }
+}
+
+fn fits_its_plate(source: Source, timing: Timing) -> Bool {
+  claim result == every frame: Int {
+    if source is :shot(shot) and timing.is_playing(frame) { shot.plate_has(timing.shown_at(frame)) }
+  }
+
+  :shot(Shot { plate_frames: some(span), .. }) = source else return true
+  timing.shows_only(span)
+}
 
 // A Cut is always the whole film, so what isn't in it really is unneeded.
 pub type Cut {

@@ -101,7 +101,7 @@ fn refusal_of_clips(clips: [Text]) -> Text {
 
 // Each of these has every field that README.md gives it, so any other is unknown.
 const full_clips: List<Text> = [
-  `{"type":"shot","id":"S","plate":"A","version":1}`,
+  `{"type":"shot","id":"S","plate":"A","version":1,"plate_frames":{"first":1,"last":9}}`,
   `{"type":"sequence","id":"scene"}`,
   `{"type":"footage"}`,
 ].map(
@@ -136,7 +136,8 @@ test "one more field, anywhere in any clip, is refused by name" (
   expect_refused_everywhere(name, value.tree().json(), good_clips)
 }
 
-const known_fields = "source timing type id plate version at length source_start speed frames per"
+const known_fields = "source timing type id plate version plate_frames first last "
+  + "at length source_start speed frames per"
 
 test "a known field is refused in another place, or a second time in its own" {
   value = each("null", `{}`)

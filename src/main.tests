@@ -449,3 +449,37 @@ test "spares that were never shot aren't needed, and work on them can be paused"
     ]
   })
 }
+
+test "without plate_frames, or with null, every spare is needed" {
+  with_servers(() => {
+    start_at_head_of_plate()
+    if each(false, true) { send_plate_frames("null") }
+    expect findings() == [
+      "Shots: a too short - reel1 -8..31 of A",
+      "Already on order: a A extension of v1 8 -8..-1",
+    ]
+  })
+}
+
+test "plate_frames that are backward, or lack a frame that the clip shows, stop the run" {
+  with_servers(() => {
+    start_film([clip(shot("a"), 0, 20, 1001, 2)])
+    (sent, reason) = each(
+      (`{"first":1001,"last":1038}`, `"clips[0]": shows a frame outside its plate_frames`),
+      (`{"first":1002,"last":1039}`, `"clips[0]": shows a frame outside its plate_frames`),
+      (`{"first":1039,"last":1001}`, `"clips[0].source.plate_frames": ends before it starts`),
+    )
+    send_plate_frames(sent)
+    expect complaint() == "cutcheck: can't read sequence reel1: {reason}\n"
+  })
+}
+
+test "a clip that leaves its plate stops the run, even if nesting hides that part or all of it" {
+  with_servers(() => {
+    start_film([clip(nested("n"), 0, 5, 0)])
+    Peers.sequences["n"] = [clip(:footage, 0, 5, 0), clip(shot("a"), each(0, 50), 20, 1001)]
+    send_plate_frames(`{"first":1001,"last":1019}`)
+    expect complaint()
+      == "cutcheck: can't read sequence n: \"clips[1]\": shows a frame outside its plate_frames\n"
+  })
+}

@@ -70,6 +70,23 @@ pub fn Timing.source_span(self, window: Span) -> Span? {
   Span { first: min(start, end), last: max(start, end) }
 }
 
+// Whether the span has every frame that the clip shows. It needn't have those that are skipped.
+pub fn Timing.shows_only(self, span: Span) -> Bool {
+  claim result == every frame: Int {
+    if @is_playing(frame) { span.has(@shown_at(frame)) }
+  }
+
+  end = @source_start + @speed.shown_after(@length - 1)
+  prove @shown_at(@at) == @source_start and @shown_at(@at + @length - 1) == end
+  prove every frame: Int {
+    if @is_playing(frame) {
+      min(@source_start, end) <= @shown_at(frame) <= max(@source_start, end)
+    }
+  }
+
+  span.first <= min(@source_start, end) and max(@source_start, end) <= span.last
+}
+
 // These two count from the start of the clip, and from the start of its source.
 fn Speed.shown_after(self, offset: Count) -> Int { offset * @frames / @per }
 

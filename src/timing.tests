@@ -22,6 +22,25 @@ test played {
   -2, 1, 102, 104 => (992, 997)
 }
 
+// Whether that same clip shows only frames in `first..=last`.
+fn stays_within(frames: Frame, per: Length, first: Frame, last: Frame) -> Bool {
+  timing = Timing { at: 100, length: 10, source_start: 1001, speed: Speed { frames, per } }
+  timing.shows_only(Span { first, last })
+}
+
+test stays_within {
+  1, 1, 1001, 1010 => true
+  1, 1, 1002, 1010 => false
+  1, 1, 1001, 1009 => false
+  3, 2, 1001, 1014 => true
+  3, 2, 1001, 1013 => false
+  0, 1, 1001, 1001 => true
+  0, 1, 1002, 1099 => false
+  -2, 1, 983, 1001 => true
+  -2, 1, 984, 1001 => false
+  -2, 1, 983, 1000 => false
+}
+
 test "a clip that leaves the frame numbers is refused" {
   expect json.decode<Timing>(`{"at":2147483647,"length":1,"source_start":2147483647}`) succeeds
   text = each(
