@@ -49,11 +49,14 @@ pub spec fn shows(
 
 pub spec fn is_needed(needs: [Need], shot: Shot, frame: Int, spares: Int) -> Bool {
   any need in needs {
-    need.shot == shot and need.span.has(frame - spares) and need.span.has(frame + spares)
+    need.shot == shot and need.span.has(frame) and every spare in frame - spares..=frame + spares {
+      if shot.plate_has(spare) { need.span.has(spare) }
+    }
   }
 }
 
-// Whether every frame that the reel shows of any shot is needed, with the spares on both sides.
+// Whether every frame that the reel shows of any shot is needed, with the spares that its plate
+// has.
 pub spec fn misses_nothing(needs: [Need], film: Cut, reel: Name, spares: Int) -> Bool {
   every frame: Frame, shot: Shot, shot_frame: Int, depth: Int {
     if shows(film, :sequence(Nested { id: reel }), frame, shot, shot_frame, depth) {
@@ -77,6 +80,13 @@ pub fn find(film: Cut, spares: Count) -> List<Need> {
   // Whatever `film_needs` says, nothing that's on screen is left out.
   claim if succeeds {
     every reel in film.reels { misses_nothing(result, film, reel, spares) }
+  }
+
+  // Nor is a frame needed that was never shot.
+  claim if succeeds {
+    every shot: Shot, frame: Int {
+      if has_frame(result, shot, frame) { shot.plate_has(frame) }
+    }
   }
 
   claim if fails {

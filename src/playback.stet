@@ -53,9 +53,11 @@ pub spec fn is_used(film: Cut, reel: Name, spares: Int, used: SourceFrame) -> Bo
 // How many spares a shot gets at each end.
 pub spec fn SourceFrame.margin(self, spares: Int) -> Int { max(@reach, spares) }
 
-// Whether `frame` is this frame of the shot, or one of its spares.
+// Whether `frame` is this frame of the shot, or one of its spares, and is on the plate.
 pub spec fn SourceFrame.calls_for(self, spares: Int, shot: Shot, frame: Int) -> Bool {
-  @source == :shot(shot) and @frame - @margin(spares) <= frame <= @frame + @margin(spares)
+  @source == :shot(shot)
+    and @frame - @margin(spares) <= frame <= @frame + @margin(spares)
+    and shot.plate_has(frame)
 }
 
 pub spec fn reel_needs(film: Cut, reel: Name, spares: Int, shot: Shot, frame: Int) -> Bool {
@@ -73,7 +75,8 @@ pub spec fn film_needs(film: Cut, spares: Int, shot: Shot, frame: Int) -> Bool {
 // Whether this frame's spares can't be counted, or numbered, in 32 bits.
 pub spec fn SourceFrame.overflows(self, spares: Int) -> Bool {
   not is_frame_number(@reach)
-    or (@source is :shot(_)
+    or (@source is :shot(shot)
+      and shot.plate_frames is none
       and not (is_frame_number(@frame - @margin(spares))
         and is_frame_number(@frame + @margin(spares))))
 }

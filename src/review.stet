@@ -183,14 +183,15 @@ pub fn of_film(film: Cut, work_by_shot: Map<Name, ShotWork>, spares: Count) -> L
     any reel in film.reels { playback.reel_overflows(film, reel, spares) }
   }
 
-  // No frame that's on screen, and none of its spares, is missing from a version that's called
-  // usable, or belongs to work that's called unneeded.
+  // No frame that's on screen, and no spare that its plate has, is missing from a version that's
+  // called usable, or belongs to work that's called unneeded.
   claim if succeeds {
     every review in result {
       every shot: Shot, frame: Int, at: Frame, depth: Int, spare: Int {
         if shot.id == review.shot
             and is_on_screen(film, shot, frame, at, depth)
-            and -spares <= spare <= spares {
+            and -spares <= spare <= spares
+            and (spare == 0 or shot.plate_has(frame + spare)) {
           is_safe(review, shot, frame + spare)
         }
       }

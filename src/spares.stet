@@ -24,7 +24,8 @@ pub spec fn is_playing(film: Cut, reel: Name, path: [Clip], frame: Int) -> Bool 
 }
 
 // If an editor lets a shot play on for up to `spares` frames of the film, in either direction,
-// every frame that comes into view was counted as needed, however the shot is nested or retimed.
+// every frame that comes into view was counted as needed, however the shot is nested or retimed,
+// unless the plate has run out.
 pub proof fn lengthening_shows_only_needed_frames(
   film: Cut,
   spares: Count,
@@ -37,6 +38,7 @@ pub proof fn lengthening_shows_only_needed_frames(
   require film.reels.has(reel), is_playing(film, reel, path, frame)
   require source_of(reel, path) == :shot(shot), -spares <= extra <= spares
   claim film_needs(film, spares, shot, shown_through(path, frame + extra))
+    == shot.plate_has(shown_through(path, frame + extra))
 
   stays_in_reach(path, spares, frame, extra)
   end_is_used(film, spares, reel, path, frame)

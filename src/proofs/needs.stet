@@ -15,7 +15,9 @@ spec fn Use.at(self, frame: Int) -> SourceFrame {
 
 spec fn Use.calls_for(self, spares: Int, shot: Shot, frame: Int) -> Bool {
   margin = max(@reach, spares)
-  @source == :shot(shot) and @span.first - margin <= frame <= @span.last + margin
+  @source == :shot(shot)
+    and @span.first - margin <= frame <= @span.last + margin
+    and shot.plate_has(frame)
 }
 
 spec fn Use.plays(self, clip: Clip, inner: SourceFrame) -> Bool {
