@@ -17,8 +17,6 @@ SPEC.md is a short brief, so these are decisions that the owner may want to chan
   move into 2/3 around 3/2, or 25/24 around 24/25, turns 8 into 9. That orders two frames even if the
   picture is the same, against rule 2. Rounding once would keep rule 2, and break rule 1: at some
   places in 2/3 around 3/2, starting the shot 8 frames sooner does show the ninth.
-- **What if the spares run past the end of the plate?** Neither server says how long a plate is, so
-  they're still needed, even if their numbers are below zero. Such a shot can never be ready.
 - **Is a shot needed if it's just outside the used part of a nested sequence?** Here it's unneeded,
   and its work can be paused, even if lengthening that part by the spares would bring it into view.
   Moving a shot across that end trims it, so it can change an order.
@@ -35,6 +33,8 @@ SPEC.md is a short brief, so these are decisions that the owner may want to chan
 6. I'm never told to pause work on a frame that the cut needs.
 7. No report comes from an edit with a clip that the program only partly understood.
 8. If a ready shot has nothing to update, every approved version of it that the film shows is usable.
+9. A clip never needs a frame outside its `plate_frames`, and still needs every frame that it shows
+   in the film and every spare that its plate has.
 
 ## Other rules
 - Every clip counts, even one that another track hides. The edit server leaves out disabled clips.
@@ -55,7 +55,8 @@ SPEC.md is a short brief, so these are decisions that the owner may want to chan
   row with no new item.
 - Names are compared exactly. The run fails if a film, revision or sequence is named `.` or `..`, or
   has one of those as a part between slashes.
-- Frame numbers, with their spares, have to fit in 32 signed bits, and one response in 16 MB, which
-  is about 80,000 clips.
+- The numbers of the frames that are shown, skipped or needed have to fit in 32 signed bits. So does
+  the count of spares at each level of nesting, even if `plate_frames` would cut them short.
+- One response has to fit in 16 MB, which is about 80,000 clips.
 - A call has 30 seconds, and is tried up to four times if it's lost or gets 429, 500, 502, 503 or 504.
   It waits as Retry-After asks, but gives up if that comes to more than about two minutes.

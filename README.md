@@ -70,6 +70,9 @@ Both answer GET requests with JSON. demo/tide.json has a sample of each record.
   The run fails if `first` is above `last`, or if the clip shows a frame outside them anywhere in its
   length, even a part that nesting hides. The message names the sequence and the clip, counting from
   `clips[0]`.
+- A clip doesn't need the spares and skipped frames outside its `plate_frames`, and spares that are
+  lost at one end aren't added at the other. A clip without it, or with null, needs them all, whatever
+  other clips say of that plate.
 - A `timing` is `{at, length, source_start}`, and optionally a `speed`, such as
   `{"frames": 3, "per": 2}` for 150%. With `frames` below zero it's reversed, and at zero it's frozen.
 - Any other field, anywhere inside a clip, fails the run, since it might change what the clip plays.
@@ -92,9 +95,11 @@ These hold for any answers that the servers give. Each is about a run that ends 
 
 **The review** (src/review.stet and src/spares.stet, with "needed" defined in src/playback.stet)
 - The needed frames are exactly those that a reel shows, however they're nested or retimed, those
-  that a sped-up clip skips, and the spares. Spares grow with speed, and are never fewer than asked for.
+  that a sped-up clip skips, and the spares, less any that are outside that clip's `plate_frames`.
+  A frame that's shown is never left out. Spares grow with speed, and are never fewer than asked for
+  unless the plate runs out.
 - If a shot plays on, at either end, for as many frames of the film as there are spares, it shows
-  only needed frames.
+  only needed frames, until it leaves its `plate_frames`.
 - Every shot that's needed or that the vendor has a version or a job for is reviewed once, and no
   other is. The review fails only if some spares don't fit in 32 bits.
 - A shot is ready exactly when one approved version, from the right plate, has every needed frame,
@@ -118,8 +123,9 @@ These hold for any answers that the servers give. Each is about a run that ends 
   it's seen. A move from normal speed into a slowed sequence isn't one of those, and is only tested.
 
 ## What's checked on every run
-That answers have the right shape and ranges, that no clip has an unknown field, that no sequence is
-nested in itself, that no page's cursor comes up twice, and that a list's pages keep bringing new items.
+That answers have the right shape and ranges, that no clip has an unknown field or shows a frame
+outside its `plate_frames`, that no sequence is nested in itself, that no page's cursor comes up
+twice, and that a list's pages keep bringing new items.
 
 ## What's only tested
 - The calls themselves: their paths, tokens, cursors, retries and time limit, and reading their JSON,

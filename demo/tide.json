@@ -9,7 +9,7 @@
     ],
     "reel2": [
       {"source": {"type": "footage"}, "timing": {"at": 0, "length": 480, "source_start": 0}},
-      {"source": {"type": "shot", "id": "gull", "plate": "B007"}, "timing": {"at": 480, "length": 10, "source_start": 1009}}
+      {"source": {"type": "shot", "id": "gull", "plate": "B007", "plate_frames": {"first": 1001, "last": 1100}}, "timing": {"at": 480, "length": 10, "source_start": 1009}}
     ],
     "storm": [
       {"source": {"type": "shot", "id": "wave", "plate": "A002"}, "timing": {"at": 0, "length": 100, "source_start": 1017}},

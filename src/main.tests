@@ -6,7 +6,7 @@ import server/scenarios {
 }
 import ./cut { Clip, Shot }
 import ./frames { Frame, Span }
-import ./samples { clip, nested, shot }
+import ./samples { clip, nested, shot, shot_within }
 import ./work { Approval, Decision, Delivery, Job, JobState }
 
 with scenarios
@@ -481,5 +481,32 @@ test "a clip that leaves its plate stops the run, even if nesting hides that par
     send_plate_frames(`{"first":1001,"last":1019}`)
     expect complaint()
       == "cutcheck: can't read sequence n: \"clips[1]\": shows a frame outside its plate_frames\n"
+  })
+}
+
+test "a frame that's skipped past the end of the plate isn't ordered" {
+  with_servers(() => {
+    start_film([clip(shot_within("a", 1001, 1039), 0, 20, 1001, 2)])
+    expect findings() == [
+      "Shots: a not delivered - reel1 1001..1039 of A",
+      "To order: a A new version 39 1001..1039",
+    ]
+  })
+}
+
+test "the plate's ends hold through nesting and retiming" {
+  with_servers(() => {
+    start_film([clip(nested("n"), 0, 5, 0, 2)])
+    Peers.sequences["n"] = [clip(shot_within("a", 1001, 1100), 0, 10, 1012, -1)]
+    expect findings()[0] == "Shots: a not delivered - reel1 1001..1028 of A"
+  })
+}
+
+test "each clip goes by its own plate_frames" {
+  with_servers(() => {
+    bounded = shot_within("a", 1001, 1030)
+    (second, needed) = each((shot("a"), "1001..1037"), (bounded, "1001..1030"))
+    start_film([clip(bounded, 0, 24, 1001)], [clip(second, 0, 10, 1020)])
+    expect findings()[0] == "Shots: a not delivered - reel1, reel2 {needed} of A"
   })
 }

@@ -8,7 +8,8 @@ import ./playback {
 }
 import ./timing { Count }
 
-// One place where a shot is used. `span` has the frames that play there, and the spares.
+// One place where a shot is used. `span` has the frames that play there, and the spares, as far
+// as the plate has them.
 pub data Need { shot: Shot, reel: Text, span: Span }
 
 // A reel's spares would go past the last frame number.
@@ -131,12 +132,13 @@ fn find_in_reel(film: Cut, reel: Name, spares: Count) -> List<Need> {
 
   prove every frame: Frame, shot: Shot, shot_frame: Int, depth: Int {
     if shows(film, :sequence(Nested { id: reel }), frame, shot, shot_frame, depth) {
-      is_played(uses, :shot(shot), shot_frame)
+      is_played(uses, :shot(shot), shot_frame) and shot.plate_has(shot_frame)
     }
   } by {
     spec start = SourceFrame { source: :sequence(Nested { id: reel }), frame, reach: spares }
     playback.reel_is_used(film, reel, spares, start)
     shown_is_played(film, reel, spares, uses, start, shot, shot_frame, depth)
+    shown_is_on_plate(film, start.source, frame, shot, shot_frame, depth)
   }
 
   needs
@@ -153,7 +155,9 @@ fn with_spares(uses: [Use], reel: Name, spares: Count) -> List<Need> {
 
   claim if succeeds {
     every shot: Shot, frame: Int {
-      if is_played(uses, :shot(shot), frame) { is_needed(result, shot, frame, spares) }
+      if is_played(uses, :shot(shot), frame) and shot.plate_has(frame) {
+        is_needed(result, shot, frame, spares)
+      }
     }
   }
 
@@ -173,8 +177,16 @@ fn with_spares(uses: [Use], reel: Name, spares: Count) -> List<Need> {
 
     // A slowed or frozen shot still gets its spares, since its speed may change again.
     margin = max(use.reach, spares)
-    first = Frame.of(use.span.first - margin) else fail TooFast { reel }
-    last = Frame.of(use.span.last + margin) else fail TooFast { reel }
+    var start: Int = use.span.first - margin, end: Int = use.span.last + margin
+    if shot.plate_frames is some(plate) {
+      start = max(start, plate.first)
+      end = min(end, plate.last)
+    }
+
+    // Joining can leave a use with only skipped frames, all of them beyond the plate.
+    if start > end { continue }
+    first = Frame.of(start) else fail TooFast { reel }
+    last = Frame.of(end) else fail TooFast { reel }
     needs.push(Need { shot, reel, span: Span { first, last } })
   }
 

@@ -1,5 +1,5 @@
 import ./cut { Clip }
-import ./samples { Letter, Sketches, Small, clip, clips_of, film, nested, shot }
+import ./samples { Letter, Sketches, Small, clip, clips_of, film, nested, shot, shot_within }
 
 fn needed(whole: Cut, id: Str, spares: Count) -> Text {
   "{Frames.of(find(whole, spares).filter(need => need.shot.id == id).map(need => need.span))}"
@@ -50,6 +50,33 @@ test "spares that leave the frame numbers are refused, and not cut short" {
     clip(shot("S"), 0, 1, 0, 1 << 30),
   )
   expect find(film([("reel1", [edge])]), 8) fails TooFast { reel: "reel1" }
+}
+
+test "spares that the plate doesn't have needn't have frame numbers" {
+  edge: Frame = each(2_147_483_647, -2_147_483_648)
+  whole = film([("reel1", [clip(shot_within("S", edge, edge), 0, 1, edge)])])
+  expect needed(whole, "S", 8) == "{edge}"
+}
+
+test "clips that overlap in one reel keep their own plate_frames" {
+  clips = [
+    clip(shot_within("S", 1001, 1030), 0, 10, 1001, 3),
+    clip(shot_within("S", 998, 1010), 10, 10, 1001),
+    clip(shot("S"), 20, 5, 1020),
+  ]
+  expect needed(film([("reel1", copy clips)]), "S", 8) == "998..1032"
+}
+
+// The fast clip shows only frame 0, and skips to 100. The other one, which has the longer reach,
+// takes 0..19 from it, and the rest are too far from the plate for even a spare to be on it.
+test "a stretch of skipped frames that's wholly beyond the plate needs nothing" {
+  source = shot_within("S", 0, 5)
+  whole = film([
+    ("reel1", [clip(nested("held"), 0, 1, 0, 0), clip(nested("played"), 1, 1, 0)]),
+    ("held", [clip(source, 0, 1, 0, 100)]),
+    ("played", [clip(source, 0, 1, 0, 20)]),
+  ])
+  expect needed(whole, "S", 8) == "0..5"
 }
 
 test "sequences that double at every level don't take forever" {

@@ -9,6 +9,10 @@ pub fn shot(id: Str, plate: Str = "A") -> Source {
   :shot(Shot { id: Name(id), plate: Name(plate) })
 }
 
+pub fn shot_within(id: Str, first: Frame, last: Frame) -> Source {
+  :shot(Shot { id: Name(id), plate: "A", plate_frames: Span { first, last } })
+}
+
 pub fn nested(id: Str) -> Source { :sequence(Nested { id: Name(id) }) }
 
 pub fn clip(

@@ -33,12 +33,21 @@ def clip(source, at, length, source_start):
     return {"source": source, "timing": timing}
 
 
+# The plate ends at, or a little beyond, the frames that the clip shows.
+def any_plate_frames(timing):
+    start, speed = timing["source_start"], timing["speed"]
+    end = start + math.trunc((timing["length"] - 1) * fractions.Fraction(speed["frames"], speed["per"]))
+    return {"first": min(start, end) - rng.randrange(20), "last": max(start, end) + rng.randrange(20)}
+
+
 def sequence(shot_count, nested):
     clips = []
     for i in range(shot_count):
         source = {"type": "shot", "id": f"s{rng.randrange(SHOTS)}", "plate": any_plate(0.02)}
         source["version"] = rng.choice([None, *range(8)])
         clips.append(clip(source, i * 30, rng.randint(1, 40), rng.randint(1001, 1060)))
+        if rng.random() < 0.5:
+            source["plate_frames"] = any_plate_frames(clips[-1]["timing"])
     for name in nested:
         source = {"type": "sequence", "id": name}
         clips.append(clip(source, rng.randrange(200), rng.randint(1, 300), rng.randrange(100)))
@@ -94,7 +103,10 @@ def play(name, window, reach):
             play(source["id"], used, inner_reach)
         else:
             margin = max(inner_reach, SPARES)
-            needed[source["id"]][source["plate"]].update(range(min(used) - margin, max(used) + margin + 1))
+            frames = set(range(min(used) - margin, max(used) + margin + 1))
+            if "plate_frames" in source:
+                frames &= frames_in([source["plate_frames"]])
+            needed[source["id"]][source["plate"]].update(frames)
             cut_in[source["id"]].add(source["version"])
 
 

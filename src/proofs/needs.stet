@@ -217,3 +217,27 @@ proof fn shown_is_played(
     }
   }
 }
+
+proof fn shown_is_on_plate(
+  film: Cut,
+  source: Source,
+  frame: Int,
+  shot: Shot,
+  shot_frame: Int,
+  depth: Int,
+) {
+  claim if source is :sequence(_) and shows(film, source, frame, shot, shot_frame, depth) {
+    shot.plate_has(shot_frame)
+  }
+
+  if depth > 0 {
+    prove every clip in playback.clips_in(film, source) {
+      if clip.timing.is_playing(frame)
+          and shows(film, clip.source, clip.timing.shown_at(frame), shot, shot_frame, depth - 1) {
+        shot.plate_has(shot_frame)
+      }
+    } by {
+      shown_is_on_plate(film, clip.source, clip.timing.shown_at(frame), shot, shot_frame, depth - 1)
+    }
+  }
+}
