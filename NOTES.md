@@ -1,32 +1,12 @@
 # Notes
 
 ## Open questions
-SPEC.md is a short brief, so these are decisions that the owner may want to change.
-
-- **Which servers?** The brief names none, so the program defines a small JSON API for each.
-- **What is "outdated"?** Here, every version of the shot was made from a plate (a camera take) other than
-  the one that's now in the cut.
-- **How many spares does a sped-up shot need?** Here, enough to lengthen the shot by that many
-  frames *of the film*, so 8 spares at double speed are 16 source frames. A slowed or frozen shot
-  still gets 8. If the vendor's contract counts source frames, this orders more than it allows.
-- **Does a sped-up shot need the frames that it skips?** Here it does, so 20 frames at double speed
-  need 40. Otherwise a move inside a sped-up sequence would create a new order.
-- **Is it still a move if the shot lands in a retimed or trimmed sequence?** Here that retimes or
-  trims it, so it can change an order, since rule 1 needs the longer spares.
-- **Which rule wins where speeds cancel out?** Spares are rounded up at each level of nesting, so a
-  move into 2/3 around 3/2, or 25/24 around 24/25, turns 8 into 9. That orders two frames even if the
-  picture is the same, against rule 2. Rounding once would keep rule 2, and break rule 1: at some
-  places in 2/3 around 3/2, starting the shot 8 frames sooner does show the ninth.
-- **Is a shot needed if it's just outside the used part of a nested sequence?** Here it's unneeded,
-  and its work can be paused, even if lengthening that part by the spares would bring it into view.
-  Moving a shot across that end trims it, so it can change an order.
-- **Which version does a job extend?** The vendor doesn't say, so a job's frames count toward
-  whichever version is being ordered. If v1 is rejected while its extension is open, the order for a
-  new version leaves out the extension's frames. Otherwise they might be paid for twice.
+None.
 
 ## Rules that must always hold
 1. A shot is ready only if one approved version has every frame that I need, spares included.
-2. Moving a shot within the film never creates a new order.
+2. Moving a shot within the film never creates a new order. Landing in a retimed or trimmed
+   sequence is more than a move.
 3. No work is called unneeded until every reel of one revision has been read.
 4. Every frame that the film shows is counted as needed, however it's nested or sped up.
 5. An order has every frame that's still missing, and none that I don't need or that's on order.
@@ -37,6 +17,12 @@ SPEC.md is a short brief, so these are decisions that the owner may want to chan
    in the film and every spare that its plate has.
 
 ## Other rules
+README.md gives the servers' API, what each status means, and three more rules under "Limits".
+
+- A shot gets enough spares to lengthen it by that many frames *of the film*, so 8 spares at double
+  speed are 16 source frames. A slowed or frozen shot still gets 8.
+- A sped-up shot needs the frames that it skips, even after the last one that it shows, so 20 frames
+  at double speed need 40, if the plate has them.
 - Every clip counts, even one that another track hides. The edit server leaves out disabled clips.
 - Frames between two uses of a shot aren't needed, apart from the spares.
 - Frames from two versions are never put together. An order extends the version that leaves least to

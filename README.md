@@ -80,6 +80,14 @@ Both answer GET requests with JSON. demo/tide.json has a sample of each record.
 - `frames` is a list of `{first, last}`, with both ends included, numbered as in the plate.
 - A page is `{items, next}`. `next` is null on the last page, and is otherwise sent back as `?cursor=`.
 
+## Limits
+- Landing in a retimed or trimmed sequence is more than a move, even where the speeds cancel, so it
+  can change an order. Spares round up at each level, so 25/24 around 24/25 turns 8 into 9.
+- A shot outside the used part of a nested sequence is unneeded, however close it is. Its work can be
+  paused even if lengthening that part by the spares would bring it into view.
+- An open job's frames count toward whichever version is being ordered, even if the job began as an
+  extension of one that's since been rejected.
+
 ## What's proved
 These hold for any answers that the servers give. Each is about a run that ends without a panic.
 
