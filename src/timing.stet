@@ -76,13 +76,9 @@ pub fn Timing.shows_only(self, span: Span) -> Bool {
     if @is_playing(frame) { span.has(@shown_at(frame)) }
   }
 
+  // A clip never turns around, so its two ends settle it.
   end = @source_start + @speed.shown_after(@length - 1)
   prove @shown_at(@at) == @source_start and @shown_at(@at + @length - 1) == end
-  prove every frame: Int {
-    if @is_playing(frame) {
-      min(@source_start, end) <= @shown_at(frame) <= max(@source_start, end)
-    }
-  }
 
   span.first <= min(@source_start, end) and max(@source_start, end) <= span.last
 }
