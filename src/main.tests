@@ -510,3 +510,17 @@ test "each clip goes by its own plate_frames" {
     expect findings()[0] == "Shots: a not delivered - reel1, reel2 {needed} of A"
   })
 }
+
+test "an open extension of a rejected version counts toward the new version" {
+  with_servers(() => {
+    start_film([clip(shot("a"), 0, 24, 1009)])
+    deliver_approved(1, 1001, 1030)
+    Peers.jobs = [taken("j1", "a", 1031, 1040)]
+    Peers.approvals.push(decided(2, "a", 1, :rejected))
+    expect findings() == [
+      "Shots: a rejected - reel1 1001..1040 of A",
+      "To order: a A new version 30 1001..1030",
+      "Already on order: a A new version 10 1031..1040",
+    ]
+  })
+}
