@@ -261,6 +261,7 @@ fn of_shots(all_needs: [Need], work_by_shot: Map<Name, ShotWork>) -> List<ShotRe
   needs_by_shot = all_needs.group_by(need => need.shot.id)
   var shots = needs_by_shot.keys() + work_by_shot.keys().filter(shot => not needs_by_shot.has(shot))
   shots.sort()
+  prove shots.all_distinct(shot => shot)  // The two lists of keys have no name in common.
   prove every id: Name { (needs_by_shot.get(id) else []) == needs_of(all_needs, id) }
   prove every id: Name {
     shots.has(id) == (work_by_shot.has(id) or needs_by_shot.has(id))
