@@ -15,9 +15,15 @@ None.
 8. If a ready shot has nothing to update, every approved version of it that the film shows is usable.
 9. A clip never needs a frame outside its `plate_frames`, and still needs every frame that it shows
    in the film and every spare that its plate has.
+10. What a shot needed, less what it lost, plus what it gained, is exactly what it needs now. A shot
+    that isn't listed as changed needs just what it did.
+11. Every frame to order is either in a new order or would have been ordered before, and never both.
+    A moved shot has no new order, and no job that's newly to pause or resume.
+12. No change is reported until every reel of both revisions has been read.
 
 ## Other rules
-README.md gives the servers' API, what each status means, and three more rules under "Limits".
+README.md gives the servers' API, what each status and each change means, what a change costs, and
+three more rules under "Limits".
 
 - A shot gets enough spares to lengthen it by that many frames *of the film*, so 8 spares at double
   speed are 16 source frames. A slowed or frozen shot still gets 8.
@@ -34,6 +40,9 @@ README.md gives the servers' API, what each status means, and three more rules u
 - If two reviews of a version have the same id, a rejection wins. A review of a version that wasn't
   delivered is ignored.
 - A version that's listed to update is to be replaced by the newest usable one, even if that's older.
+- The version that a changed shot plays with never makes it ready or shrinks its order.
+- With `--since ID`, a fault in ID or in the vendor's lists is reported with ID's name, and ahead of
+  any in the revision being checked. A fault in that revision alone is reported as without `--since`.
 - The run fails if a revision has no reels, a sequence is nested in itself, a clip's type is unknown,
   a job has no frames, or a job or version is listed twice with different details. An exact repeat
   counts once.
