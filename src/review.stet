@@ -272,6 +272,9 @@ fn of_shots(all_needs: [Need], work_by_shot: Map<Name, ShotWork>) -> List<ShotRe
   )
 }
 
+// The review of a shot that `of_film` leaves out, since neither side knows it.
+pub fn of_unknown_shot(shot: Name) -> ShotReview { of_shot(shot, [], ShotWork {}) }
+
 fn of_shot(shot: Name, shot_needs: [Need], shot_work: ShotWork) -> ShotReview {
   claim result.shot == shot and is_safe_for(result, shot_needs)
   claim result.is_right(shot_needs, shot_work.versions, shot_work.jobs)
