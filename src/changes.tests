@@ -1,10 +1,20 @@
 import ./cut { Clip, Cut, Shot }
-import ./samples { clip, film, shot }
-import ./work { ShotWork }
+import ./samples { clip, film, job, shot, version }
+import ./work { ShotWork, Version }
 
-fn changes_between(before: Cut, after: Cut) -> List<Change> {
-  no_work = Map<Name, ShotWork>()
-  between(review.of_film(before, no_work, 0), review.of_film(after, no_work, 0))
+fn changes_between(
+  before: Cut,
+  after: Cut,
+  work_on_s: ShotWork? = none,
+  spares: u8 = 0,
+) -> List<Change> {
+  var work_by_shot = Map<Name, ShotWork>()
+  if work_on_s is some(known) { work_by_shot["S"] = known }
+  between(
+    review.of_film(before, work_by_shot, spares),
+    review.of_film(after, work_by_shot, spares),
+    review.of_film(after, work_by_shot, 0),
+  )
 }
 
 fn two_reels(reel1: [Clip], reel2: [Clip] = []) -> Cut {
@@ -60,4 +70,45 @@ test "the changes are in order of shot, whichever cut has it" {
   after = two_reels(["c", "e", "a"].map(id => clip(shot(id), 0, 9, 1)))
   expect changes_between(before, after).map(change => "{change.shot} {change.kind.name}")
     == ["a added", "b omitted", "c added", "d omitted"]
+}
+
+// ## Costs
+
+fn cost(before: [Clip], after: [Clip], versions: List<Version>, jobs: List<Job> = []) -> Change {
+  changes_between(two_reels(before), two_reels(after), ShotWork { versions, jobs }, 2)[0]
+}
+
+test "a new order leaves out what would have been ordered before, but only from the same plate" {
+  before = [using(10, 20)]
+  expect "{cost(before, [using(10, 23)], []).new_order}" == "23..25"
+  expect "{cost(before, [using(10, 23, "B")], []).new_order}" == "8..25"
+  expect cost(before, [using(10, 19)], []).new_order.is_empty()
+  expect cost(before, [using(10, 23), using(10, 20, "B")], []).new_order.is_empty()
+}
+
+test "a job is newly to pause or resume only if it wasn't before" {
+  jobs: List<Job> = [
+    job("idle", :active, 90, 99),
+    job("head", :active, 8, 9),
+    job("middle", :paused, 15, 16),
+    job("tail", :paused, 23, 24),
+  ]
+  change = cost([using(10, 20)], [using(12, 22)], [], jobs)
+  expect change.new_pause.map(each => each.id) == ["head"]
+  expect change.new_resume.map(each => each.id) == ["tail"]
+}
+
+test "a shot plays with the newest approved version that lacks only spares, and isn't ready" {
+  versions: List<Version> = [
+    version(2, :approved, 10, 21),
+    version(1, :approved, 8, 22),
+    version(3, :approved, 11, 21),
+    version(4, :pending, 10, 21),
+    version(5, :rejected, 0, 99),
+    version(6, :approved, 0, 99, "B"),
+  ]
+  change = cost([using(10, 20)], [using(10, 21)], versions)
+  expect change.plays_with == 2 and "{change.new_order}" == "23"
+  expect change.was_status is :ready and change.status is :too_short
+  expect cost([using(10, 20)], [using(10, 21), using(1, 2, "B")], versions).plays_with is none
 }
