@@ -3,28 +3,34 @@
 // Compares a film's edit with its effects vendor's work. EDIT_URL and VENDOR_URL say where the two
 // servers are, and EDIT_TOKEN and VENDOR_TOKEN are their tokens.
 import cli
+import error
 import io
 import tasks
 import web
-import ./cut { Name }
+import ./changes
+import ./cut { Cut, Name }
 import ./editorial
-import ./report { Report }
+import ./report { Comparison, Report }
 import ./report_json
 import ./review
 import ./timing { Count }
 import ./vendor
+import ./work { ShotWork }
+
+type RevisionId = Name where it != "latest", "has to be a revision's own id"
 
 // Finds the effects shots that are too short, outdated or no longer needed in a film's edit.
 // Set EDIT_URL, EDIT_TOKEN, VENDOR_URL and VENDOR_TOKEN first.
 data Options {
   film: Name,
   revision: Name = "latest",  // the revision of the edit to check
+  since: RevisionId?,         // also show what changed since this revision, and what it costs
   spares: Count = 8,          // the spare frames needed at each end of a shot
   json: Bool,                 // print the report as JSON
 }
 
 Options is cli.Cli {
-  film as "FILM", revision as "--revision ID", spares as "--spares N"
+  film as "FILM", revision as "--revision ID", since as "--since ID", spares as "--spares N"
 }
 
 fn connect() -> (web.Client, web.Client) {
@@ -39,9 +45,28 @@ fn patient(api: web.Client) -> web.Client {
   web.Client { ..api, timeout: 30s, retry }
 }
 
+fn make_report(edit_api: web.Client, vendor_api: web.Client, options: Options) -> Report {
+  since = options.since else return check_film(edit_api, vendor_api, options).0
+
+  // This is a whole run on that revision. It comes first, so that whatever would fail such a run is
+  // reported with its name, even if the other revision has the same fault.
+  (was, work) = check_film(edit_api, vendor_api, Options { ..options, revision: since }) catch e {
+    fail error.other("can't compare with revision {since}: {e}")
+  }
+
+  film = editorial.fetch_cut(edit_api, options.film, options.revision)
+  now = report_on(film, work, options)
+  changed = changes.between(was.shots, now.shots, review.of_film(film, work, 0))
+  Report { ..now, since: Comparison { revision: since, changes: changed } }
+}
+
 // There's no partial report. A reel that wasn't read could need a shot that looks unneeded, or more
-// frames of one that looks ready.
-fn check_film(edit_api: web.Client, vendor_api: web.Client, options: Options) -> Report {
+// frames of one that looks ready. It returns the vendor's work too, to judge another cut by.
+fn check_film(
+  edit_api: web.Client,
+  vendor_api: web.Client,
+  options: Options,
+) -> (Report, Map<Name, ShotWork>) {
   // The report is the whole review of the cut and the work that were fetched, with the user's
   // spares.
   claim before review.of_film(film, work, spares) {
@@ -56,10 +81,10 @@ fn check_film(edit_api: web.Client, vendor_api: web.Client, options: Options) ->
 
   claim if succeeds {
     any review.of_film(film, _, spares) returned shots {
-      result.shots == shots
-        and result.revision == film.revision
-        and result.reels == film.reels
-        and result.spares == spares
+      result.0.shots == shots
+        and result.0.revision == film.revision
+        and result.0.reels == film.reels
+        and result.0.spares == spares
     }
   }
 
@@ -67,6 +92,10 @@ fn check_film(edit_api: web.Client, vendor_api: web.Client, options: Options) ->
     () => editorial.fetch_cut(edit_api, options.film, options.revision),
     () => vendor.fetch_work(vendor_api, options.film),
   )
+  (report_on(film, work, options), work)
+}
+
+fn report_on(film: Cut, work: Map<Name, ShotWork>, options: Options) -> Report {
   shots = review.of_film(film, work, options.spares)
   Report {
     film: options.film,
@@ -87,7 +116,10 @@ fn main() -> u8 {
 
   options = cli.read<Options>("cutcheck") catch e { return cli.report(e) }
   (edit_api, vendor_api) = connect() catch e { return io.report(2, "cutcheck: {e}") }
-  found = check_film(edit_api, vendor_api, options) catch e { return io.report(1, "cutcheck: {e}") }
+  found = make_report(edit_api, vendor_api, options) catch e {
+    return io.report(1, "cutcheck: {e}")
+  }
+
   output = if options.json { report_json.encode(found) } else { found.to_text() }
   io.write_stdout(output) catch e { return io.report(1, "cutcheck: the report was lost: {e}") }
 

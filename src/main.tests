@@ -18,7 +18,10 @@ shared type Servers {
   jobs: List<Job>,
   deliveries: List<Delivery>,
   approvals: List<Approval>,
-  hiccups: List<Int> = [],            // statuses for the next calls
+  latest: Text = "r7",  // the revision that has `sequences`
+  earlier: Map<Text, Map<Text, List<Clip>>> = Map(),  // the sequences of any other revision
+  asked: List<Text> = [],  // each call's path after the film, and its cursor
+  hiccups: List<Int> = [],  // statuses for the next calls
   calls_until_delivery: Int? = none,  // how many calls the vendor answers before it delivers j1
   rewrites: List<(Text, Text)> = [],  // what to replace in each answer, and with what
 }
@@ -29,6 +32,7 @@ Servers is Peers {
     expect request.route[0] == "GET"
     expect request.header("authorization") == "Bearer {request.peer}-placeholder"
 
+    @asked.push("{request.route[3..].join("/")} {request.query.get("cursor") else ""}".trim())
     if @hiccups.pop() is some(status) { return FakeResponse { status } }
     if request.peer == "vendor" and @calls_until_delivery is some(calls) {
       @calls_until_delivery = calls - 1
@@ -47,17 +51,24 @@ Servers is Peers {
 fn Servers.answer(self, request: PeerRequest) -> FakeResponse {
   if request.route.size < 4 or request.route[2] != "tide" { return FakeResponse { status: 404 } }
   match (request.peer, request.route[3..]) {
-    ("edit", ["revisions", "latest" | "r7"]) => FakeResponse {
-      body: `{"id":"r7","reels":["reel1","reel2"]}`,
-    }
-    ("edit", ["revisions", "r7", "sequences", id]) if @sequences.has(id) => FakeResponse {
-      body: json.object().put("id", id).put("revision", "r7").put("clips", @sequences[id]).finish(),
+    ("edit", ["revisions", "latest"]) => revision_of(@latest)
+    ("edit", ["revisions", id]) if id == @latest or @earlier.has(id) => revision_of(id)
+    ("edit", ["revisions", revision, "sequences", id]) => {
+      sequences = if revision == @latest { @sequences } else { @earlier.get(revision) else Map() }
+      clips = sequences.get(id) else return FakeResponse { status: 404 }
+      FakeResponse {
+        body: json.object().put("id", id).put("revision", revision).put("clips", clips).finish(),
+      }
     }
     ("vendor", ["jobs"]) => page_of(@jobs, request)
     ("vendor", ["deliveries"]) => page_of(@deliveries, request)
     ("vendor", ["approvals"]) => page_of(@approvals, request)
     else => FakeResponse { status: 404 }
   }
+}
+
+fn revision_of(id: Str) -> FakeResponse {
+  FakeResponse { body: `{"id":` + json.quote(id) + `,"reels":["reel1","reel2"]}` }
 }
 
 fn page_of<T: Json>(items: [T], request: PeerRequest) -> FakeResponse {
@@ -353,8 +364,8 @@ fn findings() -> List<Text> {
 }
 
 // What a run says as it fails, with no report.
-fn complaint() -> Text {
-  run = run_command("tide")
+fn complaint(command: Str = "tide") -> Text {
+  run = run_command(command)
   expect run.exit_code == 1 and run.stdout == ""
   run.stderr
 }
@@ -522,5 +533,175 @@ test "an open extension of a rejected version counts toward the new version" {
       "To order: a A new version 30 1001..1030",
       "Already on order: a A new version 10 1031..1040",
     ]
+  })
+}
+
+// ## Changes since another revision
+
+// The film so far becomes r1, and the latest revision, r2, has these reels.
+fn recut(take reel1: List<Clip>, take reel2: List<Clip> = []) {
+  Peers.earlier["r1"] = Peers.sequences
+  Peers.latest = "r2"
+  Peers.sequences["reel1"] = reel1
+  Peers.sequences["reel2"] = reel2
+}
+
+fn start_with_ready_shot() {
+  start_film([clip(shot("a"), 0, 24, 1009)])
+  deliver_approved(1, 1001, 1040)
+}
+
+fn extend_ready_shot() {
+  start_with_ready_shot()
+  recut([clip(shot("a"), 0, 28, 1009)])
+}
+
+// What `--since` adds to the usual report, which it has to leave as it is.
+fn added_text(command: Str = "tide", since: Str = "r1") -> Text {
+  usual = run_command(command)
+  run = run_command("{command} --since {since}")
+  expect usual.exit_code == 0 and run.exit_code == 0 and run.stdout.starts_with(usual.stdout)
+  run.stdout[usual.stdout.size..]
+}
+
+// The rows of the tables that it adds, with a bar between cells, and then the totals.
+fn added_rows(command: Str = "tide", since: Str = "r1") -> List<Text> {
+  added_text(command, since).trim().split_text("\n\n").list().flat_map(section => {
+    lines = section.lines()
+    lines[if lines.size == 1 { 0 } else { 2 }..].map(
+      row => row.split_text("  ").filter(cell => cell != "").map(cell => cell.trim()).join(" | ")
+    )
+  })
+}
+
+test "the changes and their cost follow the usual report" {
+  with_servers(() => {
+    extend_ready_shot()
+    expect added_text() == """
+
+      Changes since r1
+        Shot  Change    Was in  Now in  Gained           Lost
+        a     extended  reel1   reel1   1041..1044 of A  -
+
+      What the changes cost
+        Shot  Was    Now        Plays with  New order   Pause  Resume
+        a     ready  too short  v1          1041..1044  -      -
+
+      1 changed shot, 4 new frames to order
+
+      """
+  })
+}
+
+test "a moved shot has no cost, and its order isn't new" {
+  with_servers(() => {
+    start_film([clip(shot("a"), 0, 24, 1009)])
+    recut([], [clip(nested("n"), 0, 24, 0)])
+    Peers.sequences["n"] = [clip(shot("a"), 0, 24, 1009)]
+    expect findings().has("To order: a A new version 40 1001..1040")
+    expect added_text() == """
+
+      Changes since r1
+        Shot  Change  Was in  Now in  Gained  Lost
+        a     moved   reel1   reel2   -       -
+
+      1 changed shot, 0 new frames to order
+
+      """
+  })
+}
+
+test "another place in the reel, with a version cut in, is no change" {
+  with_servers(() => {
+    start_with_ready_shot()
+    recut([clip(:shot(Shot { id: "a", plate: "A", version: 1 }), 100, 24, 1009)])
+    expect added_text() == "\nNo changes since r1\n"
+  })
+}
+
+test "--since may name a later revision, or the one being checked" {
+  with_servers(() => {
+    extend_ready_shot()
+    expect added_rows("tide --revision r1", "r2") == [
+      "a | trimmed | reel1 | reel1 | - | 1041..1044 of A",
+      "a | too short | ready | v1 | - | - | -",
+      "1 changed shot, 0 new frames to order",
+    ]
+    expect added_text("tide", "r2") == "\nNo changes since r2\n"
+  })
+}
+
+test "each page of the vendor's lists is asked for once" {
+  with_servers(() => {
+    recut([])
+    command = each("tide --since r1", "tide --revision r1 --since r2", "tide --since r2")
+    expect run_command(command).exit_code == 0
+    expect Peers.asked.filter(path => not path.starts_with("revisions/"))
+      == ["jobs", "jobs 4", "deliveries", "deliveries 4", "approvals", "approvals 4"]
+  })
+}
+
+test "if the other revision can't be read or used, there's no report, and it's named" {
+  with_servers(() => {
+    extend_ready_shot()
+    fault = each("no revision", "no reel", "misspelled speed", "too fast")
+    var cause = "can't read revision r1 of tide: "
+    match fault {
+      "no revision" => Peers.earlier.clear()
+      "no reel" => {
+        _ = Peers.earlier["r1"].swap_remove("reel2")
+        cause = "can't read sequence reel2: "
+      }
+      "misspelled speed" => {
+        Peers.rewrites = [(`"length":24`, `"length":24,"Speed":{"frames":2,"per":1}`)]
+        cause = `can't read sequence reel1: "clips[0].timing.Speed": `
+      }
+      else => {
+        Peers.earlier["r1"]["reel1"] = [clip(shot("a"), 0, 1, 0, 1_000_000_000)]
+        cause = "the spares for a clip in reel1 go past the last frame number"
+      }
+    }
+
+    expect complaint(each("tide --since r1", "tide --since r1 --json"))
+      .starts_with("cutcheck: can't compare with revision r1: {cause}")
+    expect run_command("tide").exit_code == 0
+  })
+}
+
+test "it's named too if the fault is in both revisions, or in the vendor's lists" {
+  with_servers(() => {
+    extend_ready_shot()
+    (from, to, cause) = each(
+      (`"at"`, `"At"`, "can't read sequence reel1: "),
+      (`"approved"`, `"fine"`, "can't read the vendor's approvals: "),
+    )
+    Peers.rewrites = [(from, to)]
+    expect complaint("tide --since r1")
+      .starts_with("cutcheck: can't compare with revision r1: {cause}")
+  })
+}
+
+test "a fault in just the revision being checked is reported as without --since" {
+  with_servers(() => {
+    extend_ready_shot()
+    _ = Peers.sequences.swap_remove("reel2")
+    expect complaint("tide --since r1") == complaint()
+  })
+}
+
+test "whatever fails, the changes are whole or there's no report" {
+  with_servers(() => {
+    recut([])
+    whole = run_command("tide --since r1").stdout
+    set_peer(each("edit", "vendor"), :flaky(30))
+    run = simulate(only: [], () => run_command("tide --since r1"))
+    expect (run.exit_code, run.stdout) == (0, whole) or (run.exit_code, run.stdout) == (1, "")
+  })
+}
+
+test "--since needs a revision's own id" {
+  with_servers(() => {
+    run = run_command(each("tide --since latest", "tide --since ''", "tide --since"))
+    expect run.exit_code == 2 and run.stdout == "" and Peers.asked.is_empty()
   })
 }

@@ -1,6 +1,7 @@
 // Writes the reviews for people to read.
 import printf
 import unicode
+import ./changes { Change }
 import ./cut { Name }
 import ./frames { Frames }
 import ./orders { Plan }
@@ -14,7 +15,11 @@ pub data Report {
   reels: List<Name>,
   spares: Int,
   shots: List<ShotReview>,
+  since: Comparison? = none,
 }
+
+// What changed since another revision.
+pub data Comparison { revision: Text, changes: List<Change> }
 
 // The servers choose the names, so all of them go through `format_table` or
 // `replace_control_chars`, and can't forge a line.
@@ -42,6 +47,19 @@ pub fn Report.to_text(self) -> Text {
     + section("To resume", job_columns, to_resume)
     + section("Can be paused", job_columns + ["Why"], to_pause)
     + section("To update in the edit", ["Shot", "From", "To"], @shots.filter_map(update_row))
+    + (@since?.to_text() else "")
+}
+
+fn Comparison.to_text(self) -> Text {
+  id = printf.replace_control_chars(@revision)
+  if @changes.is_empty() { return "\nNo changes since {id}\n" }
+
+  costly = @changes.filter(change => change.kind is not :moved)
+  shots = @changes.size.with_noun("changed shot")
+  frames = @changes.sum(change => change.new_order.count()).with_noun("new frame")
+  section("Changes since {id}", change_columns, @changes.map(change_row))
+    + section("What the changes cost", cost_columns, costly.map(cost_row))
+    + "\n{shots}, {frames} to order\n"
 }
 
 type Rows = List<List<Text>>
@@ -49,6 +67,11 @@ type Rows = List<List<Text>>
 const shot_columns: List<Text> = ["Shot", "Status", "Usable", "Reels", "Needed"]
 const order_columns: List<Text> = ["Shot", "Plate", "As", "Count", "Frames"]
 const job_columns: List<Text> = ["Job", "Shot", "Plate", "Frames"]
+const change_columns: List<Text> = ["Shot", "Change", "Was in", "Now in", "Gained", "Lost"]
+
+const cost_columns: List<Text> = [
+  "Shot", "Was", "Now", "Plays with", "New order", "Pause", "Resume",
+]
 
 fn section(title: Str, columns: List<Text>, rows: Rows) -> Text {
   if rows.is_empty() { return "" }
@@ -73,8 +96,12 @@ fn shot_row(shot: ShotReview) -> List<Text> {
     shot.status.label,
     or_dash(shot.usable.map(version => "v{version.number}").join(", ")),
     or_dash(shot.reels.join(", ")),
-    or_dash(shot.needed.map(((plate, frames)) => "{frames} of {plate}").join("; ")),
+    plates_cell(shot.needed),
   ]
+}
+
+fn plates_cell(by_plate: [(Name, Frames)]) -> Text {
+  or_dash(by_plate.map(((plate, frames)) => "{frames} of {plate}").join("; "))
 }
 
 fn or_dash(cell: Str) -> Text {
@@ -98,3 +125,28 @@ fn update_row(shot: ShotReview) -> List<Text>? {
   if shot.superseded.is_empty() { return none }
   [shot.shot, shot.superseded.map(number => "v{number}").join(", "), "v{shot.usable[0].number}"]
 }
+
+fn change_row(change: Change) -> List<Text> {
+  [
+    change.shot,
+    change.kind.name,
+    or_dash(change.was_reels.join(", ")),
+    or_dash(change.reels.join(", ")),
+    plates_cell(change.gained),
+    plates_cell(change.lost),
+  ]
+}
+
+fn cost_row(change: Change) -> List<Text> {
+  [
+    change.shot,
+    change.was_status.label,
+    change.status.label,
+    if change.plays_with is some(number) { "v{number}" } else { "-" },
+    or_dash("{change.new_order}"),
+    jobs_cell(change.new_pause),
+    jobs_cell(change.new_resume),
+  ]
+}
+
+fn jobs_cell(jobs: [Job]) -> Text { or_dash(jobs.map(job => Text(job.id)).join(", ")) }

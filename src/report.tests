@@ -19,6 +19,13 @@ test "a revision's name can't forge a line" {
   expect forged.to_text().starts_with("tide, revision r1\u{fffd}To order: ")
 }
 
+test "nor can the name of the revision that it's compared with" {
+  now = report_on([clip(shot("S"), 0, 10, 11)])
+  changed = changes.between(each([], now.shots), now.shots, [])
+  forged = Report { ..now, since: Comparison { revision: "r0\nTo order", changes: changed } }
+  expect forged.to_text().contains("hanges since r0\u{fffd}To order\n")
+}
+
 test "a shot with mixed plates shows each plate, and why each job can be paused" {
   clips = [clip(shot("S", "B"), 0, 10, 11), clip(shot("S", "A"), 10, 10, 21)]
   jobs = [job("j1", :active, 10, 19, "A"), job("j2", :active, 10, 19, "C")]

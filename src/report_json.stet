@@ -33,7 +33,7 @@ Entry is Json { writes_null = true }
 data PlateFrames is Json { plate: Text, frames: List<Span> }
 
 pub fn encode(found: Report) -> Text {
-  Report { film, revision, reels, spares, shots } = found
+  Report { film, revision, reels, spares, shots, since: _ } = found
   json.encode(Document { film, revision, reels, spares, shots: shots.map(entry) }) + "\n"
 }
 
