@@ -593,6 +593,40 @@ test "the changes and their cost follow the usual report" {
   })
 }
 
+// The list of changes in the JSON, which otherwise gains only `since`.
+fn changes_json() -> Text {
+  usual = run_command("tide --json").stdout
+  expect not usual.contains("since") and not usual.contains("changes")
+  start = usual.trim_suffix("}\n") + `,"since":"r1","changes":`
+  printed = run_command("tide --json --since r1").stdout
+  expect printed.starts_with(start)
+  printed[start.size..].trim_suffix("}\n")
+}
+
+test "--json has the same changes" {
+  with_servers(() => {
+    extend_ready_shot()
+    expect changes_json()
+      == `[{"shot":"a","change":"extended","was_reels":["reel1"],"reels":["reel1"],`
+        + `"gained":[{"plate":"A","frames":[{"first":1041,"last":1044}]}],"lost":[],`
+        + `"was_status":"ready","status":"too_short","plays_with":1,`
+        + `"new_order":[{"first":1041,"last":1044}],"new_pause_jobs":[],"new_resume_jobs":[]}]`
+  })
+}
+
+test "a change has every field, even those that are empty" {
+  with_servers(() => {
+    start_with_ready_shot()
+    Peers.jobs = [taken("j1", "a", 1001, 1040)]
+    recut([])
+    expect changes_json()
+      == `[{"shot":"a","change":"omitted","was_reels":["reel1"],"reels":[],`
+        + `"gained":[],"lost":[{"plate":"A","frames":[{"first":1001,"last":1040}]}],`
+        + `"was_status":"ready","status":"unneeded","plays_with":null,`
+        + `"new_order":[],"new_pause_jobs":["j1"],"new_resume_jobs":[]}]`
+  })
+}
+
 test "a moved shot has no cost, and its order isn't new" {
   with_servers(() => {
     start_film([clip(shot("a"), 0, 24, 1009)])
@@ -616,6 +650,7 @@ test "another place in the reel, with a version cut in, is no change" {
     start_with_ready_shot()
     recut([clip(:shot(Shot { id: "a", plate: "A", version: 1 }), 100, 24, 1009)])
     expect added_text() == "\nNo changes since r1\n"
+    expect changes_json() == "[]"
   })
 }
 

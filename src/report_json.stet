@@ -1,8 +1,9 @@
 // Writes the reviews for other programs to read. Every field is always there, so a script needn't
-// test for it.
+// test for it, except that `since` and `changes` come only with --since.
 import json { Json }
+import ./changes { Change }
 import ./cut { Name }
-import ./frames { Span }
+import ./frames { Frames, Span }
 import ./report { Report }
 import ./review { ShotReview }
 
@@ -12,6 +13,8 @@ data Document is Json {
   reels: List<Name>,
   spares: Int,
   shots: List<Entry>,
+  since: Text?,
+  changes: List<ChangeEntry>?,
 }
 
 data Entry {
@@ -30,11 +33,38 @@ data Entry {
 
 Entry is Json { writes_null = true }
 
+data ChangeEntry {
+  shot: Text,
+  change: Text,
+  was_reels: List<Text>,
+  reels: List<Text>,
+  gained: List<PlateFrames>,
+  lost: List<PlateFrames>,
+  was_status: Text,
+  status: Text,
+  plays_with: Int?,
+  new_order: List<Span>,
+  new_pause_jobs: List<Text>,
+  new_resume_jobs: List<Text>,
+}
+
+ChangeEntry is Json { writes_null = true }
+
 data PlateFrames is Json { plate: Text, frames: List<Span> }
 
 pub fn encode(found: Report) -> Text {
-  Report { film, revision, reels, spares, shots, since: _ } = found
-  json.encode(Document { film, revision, reels, spares, shots: shots.map(entry) }) + "\n"
+  Report { film, revision, reels, spares, shots, since } = found
+  document = Document {
+    film,
+    revision,
+    reels,
+    spares,
+    shots: shots.map(entry),
+    since: since?.revision,
+    changes: since?.changes.map(change_entry),
+  }
+
+  json.encode(document) + "\n"
 }
 
 fn entry(shot: ShotReview) -> Entry {
@@ -42,7 +72,7 @@ fn entry(shot: ShotReview) -> Entry {
     shot: shot.shot,
     status: shot.status.name,
     reels: shot.reels,
-    needed: shot.needed.map(((plate, frames)) => PlateFrames { plate, frames: frames.spans }),
+    needed: plate_frames(shot.needed),
     usable_versions: shot.usable.map(version => Int(version.number)),
     superseded_versions: shot.superseded.map(number => Int(number)),
     base_version: shot.plan?.base?.number,
@@ -51,4 +81,25 @@ fn entry(shot: ShotReview) -> Entry {
     resume_jobs: shot.resume.map(job => Text(job.id)),
     pause_jobs: shot.pause.map(job => Text(job.id)),
   }
+}
+
+fn change_entry(change: Change) -> ChangeEntry {
+  ChangeEntry {
+    shot: change.shot,
+    change: change.kind.name,
+    was_reels: change.was_reels,
+    reels: change.reels,
+    gained: plate_frames(change.gained),
+    lost: plate_frames(change.lost),
+    was_status: change.was_status.name,
+    status: change.status.name,
+    plays_with: change.plays_with,
+    new_order: change.new_order.spans,
+    new_pause_jobs: change.new_pause.map(job => Text(job.id)),
+    new_resume_jobs: change.new_resume.map(job => Text(job.id)),
+  }
+}
+
+fn plate_frames(by_plate: [(Name, Frames)]) -> List<PlateFrames> {
+  by_plate.map(((plate, frames)) => PlateFrames { plate, frames: frames.spans })
 }
