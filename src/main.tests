@@ -654,6 +654,120 @@ test "another place in the reel, with a version cut in, is no change" {
   })
 }
 
+test "a gain that's already in a job isn't a new order" {
+  with_servers(() => {
+    extend_ready_shot()
+    Peers.jobs = [taken("j1", "a", 1041, 1043)]
+    expect added_rows() == [
+      "a | extended | reel1 | reel1 | 1041..1044 of A | -",
+      "a | ready | too short | v1 | 1044 | - | -",
+      "1 changed shot, 1 new frame to order",
+    ]
+  })
+}
+
+test "a shot that's extended past its spares plays with nothing" {
+  with_servers(() => {
+    start_with_ready_shot()
+    recut([clip(shot("a"), 0, 36, 1009)])
+    expect added_rows() == [
+      "a | extended | reel1 | reel1 | 1041..1052 of A | -",
+      "a | ready | too short | - | 1041..1052 | - | -",
+      "1 changed shot, 12 new frames to order",
+    ]
+  })
+}
+
+test "one shot is omitted and another added, even if the vendor has heard of neither" {
+  with_servers(() => {
+    (is_known, omitted_cost) = each(
+      (true, "a | ready | unneeded | - | - | j1 | -"),
+      (false, "a | not delivered | unneeded | - | - | - | -"),
+    )
+    start_film([clip(shot("a"), 0, 24, 1009)])
+    if is_known {
+      deliver_approved(1, 1001, 1040)
+      Peers.jobs = [taken("j1", "a", 1001, 1040), taken("j2", "a", 2000, 2010)]
+    }
+
+    recut([clip(shot("b", "B"), 0, 10, 1009)])
+    expect findings().any(row => row.starts_with("Shots: a ")) == is_known
+    expect added_rows() == [
+      "a | omitted | reel1 | - | - | 1001..1040 of A",
+      "b | added | - | reel1 | 1001..1026 of B | -",
+      omitted_cost,
+      "b | unneeded | not delivered | - | 1001..1026 | - | -",
+      "2 changed shots, 26 new frames to order",
+    ]
+  })
+}
+
+test "a replated shot's whole order is new, even if it had that plate among others" {
+  with_servers(() => {
+    (had_both, gained, was) = each((false, "1001..1040 of B", "ready"), (true, "-", "mixed plates"))
+    from_b = clip(shot("a", "B"), 0, 24, 1009)
+    start_with_ready_shot()
+    if had_both { Peers.sequences["reel1"].push(from_b) }
+    recut([from_b])
+    expect added_rows() == [
+      "a | replated | reel1 | reel1 | {gained} | 1001..1040 of A",
+      "a | {was} | outdated | - | 1001..1040 | - | -",
+      "1 changed shot, 40 new frames to order",
+    ]
+  })
+}
+
+test "a trim makes a new order if another version is now the one to extend" {
+  with_servers(() => {
+    start_film([clip(shot("a"), 0, 44, 1009)])
+    deliver_approved(1, 1001, 1030)
+    deliver_approved(2, 1011, 1060)
+    expect findings().has("To order: a A extension of v2 10 1001..1010")
+    recut([clip(shot("a"), 0, 19, 1009)])
+    expect added_rows() == [
+      "a | trimmed | reel1 | reel1 | - | 1036..1060 of A",
+      "a | too short | too short | v1 | 1031..1035 | - | -",
+      "1 changed shot, 5 new frames to order",
+    ]
+  })
+}
+
+test "a change inside a nested sequence is found, with the same spares for both cuts" {
+  with_servers(() => {
+    start_with_ready_shot()
+    Peers.jobs = [taken("j3", "a", 1041, 1046, :paused)]
+    Peers.sequences["reel1"] = [clip(nested("n"), 0, 24, 0)]
+    Peers.sequences["n"] = [clip(shot("a"), 0, 100, 1009)]
+    recut([clip(nested("n"), 0, 24, 0)])
+    Peers.sequences["n"] = [clip(shot("a"), 0, 100, 1021)]
+    expect added_rows() == [
+      "a | recut | reel1 | reel1 | 1041..1052 of A | 1001..1012 of A",
+      "a | ready | too short | - | 1047..1052 | - | j3",
+      "1 changed shot, 6 new frames to order",
+    ]
+    expect added_rows("tide --spares 0") == [
+      "a | recut | reel1 | reel1 | 1033..1044 of A | 1009..1020 of A",
+      "a | ready | too short | - | - | - | j3",
+      "1 changed shot, 0 new frames to order",
+    ]
+  })
+}
+
+test "a cell may have several reels, plates or jobs, and a moved shot is only in the first table" {
+  with_servers(() => {
+    both = [clip(shot("a", "B"), 0, 10, 1009), clip(shot("a"), 0, 24, 1009)]
+    start_film([both[0], clip(shot("b"), 0, 10, 1009)], [both[1]])
+    Peers.jobs = [taken("j1", "a", 1001, 1010), taken("j2", "a", 1011, 1020)]
+    recut([], [clip(shot("b"), 0, 10, 1009)])
+    expect added_rows() == [
+      "a | omitted | reel1, reel2 | - | - | 1001..1040 of A; 1001..1026 of B",
+      "b | moved | reel1 | reel2 | - | -",
+      "a | mixed plates | unneeded | - | - | j1, j2 | -",
+      "2 changed shots, 0 new frames to order",
+    ]
+  })
+}
+
 test "--since may name a later revision, or the one being checked" {
   with_servers(() => {
     extend_ready_shot()
