@@ -14,14 +14,16 @@ import urllib.parse
 
 def answer(film, path, page_size):
     url = urllib.parse.urlsplit(path)
+    cuts = {**film.get("earlier", {}), film["revision"]: film}
     match [urllib.parse.unquote(part) for part in url.path.split("/")[1:]]:
         case [_, "films", name, *_] if name != film["name"]:
             return None
-        case ["edit", "films", _, "revisions", wanted] if wanted in ("latest", film["revision"]):
-            return {"id": film["revision"], "reels": film["reels"]}
+        case ["edit", "films", _, "revisions", wanted] if wanted in ("latest", *cuts):
+            revision = film["revision"] if wanted == "latest" else wanted
+            return {"id": revision, "reels": cuts[revision]["reels"]}
         case ["edit", "films", _, "revisions", revision, "sequences", name]:
-            if revision == film["revision"] and name in film["sequences"]:
-                return {"id": name, "revision": revision, "clips": film["sequences"][name]}
+            if revision in cuts and name in cuts[revision]["sequences"]:
+                return {"id": name, "revision": revision, "clips": cuts[revision]["sequences"][name]}
         case ["vendor", "films", _, ("jobs" | "deliveries" | "approvals") as kind]:
             start = int(urllib.parse.parse_qs(url.query).get("cursor", ["0"])[0])
             end = start + page_size

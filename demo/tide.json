@@ -16,6 +16,21 @@
       {"source": {"type": "shot", "id": "whale", "plate": "A003"}, "timing": {"at": 100, "length": 50, "source_start": 1009}}
     ]
   },
+  "earlier": {
+    "r41": {
+      "reels": ["reel1", "reel2"],
+      "sequences": {
+        "reel1": [
+          {"source": {"type": "shot", "id": "wave", "plate": "A002"}, "timing": {"at": 0, "length": 36, "source_start": 1017}},
+          {"source": {"type": "shot", "id": "whale", "plate": "A003"}, "timing": {"at": 36, "length": 50, "source_start": 1009}}
+        ],
+        "reel2": [
+          {"source": {"type": "shot", "id": "dock", "plate": "A001", "version": 1}, "timing": {"at": 0, "length": 24, "source_start": 1009}},
+          {"source": {"type": "shot", "id": "gull", "plate": "B006"}, "timing": {"at": 24, "length": 10, "source_start": 1009}}
+        ]
+      }
+    }
+  },
   "jobs": [
     {"id": "j1", "shot": "whale", "plate": "A003", "frames": [{"first": 1001, "last": 1066}], "state": "active"}
   ],

@@ -8,6 +8,10 @@ grep -qx '1 outdated, 1 too short, 1 ready, 1 unneeded' report.txt
 grep -q 'wave  A002   extension of v1  20     1001..1008, 1061..1072$' report.txt
 grep -q "j1   whale  A003   1001..1066  the shot isn't in the cut$" report.txt
 
+python3 "$servers" "$PROGRAM" tide --since r41 > report.txt
+grep -q 'wave   ready          too short  v1          1001..1008, 1061..1072  -      -$' report.txt
+grep -qx '4 changed shots, 46 new frames to order' report.txt
+
 status=0
 python3 "$servers" "$PROGRAM" tide --revision r1 > report.txt 2> errors.txt || status=$?
 test "$status" = 1

@@ -2,6 +2,7 @@
 # Checks the built program's report on a generated feature film against a plain model, which keeps
 # every frame in a set. An argument multiplies the film's size.
 import collections
+import copy
 import fractions
 import json
 import math
@@ -160,6 +161,46 @@ def check(entry, versions, shot_jobs):
         assert len(order) <= len(wanted.difference(has, *in_jobs("active").values(), *in_jobs("paused").values())), entry
 
 
+# The change between two reports' entries for a shot, or None. `bare` is the later with no spares.
+def change_of(shot, was, now, bare):
+    def pairs(entry):
+        return {(each["plate"], frame) for each in entry["needed"] for frame in frames_in(each["frames"])}
+
+    def ordered(entry):
+        return {(each["plate"], frame) for each in entry["needed"] for frame in frames_in(entry["order"])}
+
+    def plates(needs):
+        return sorted({plate for plate, _ in needs})
+
+    def spans(frames):
+        firsts, lasts = (sorted(n for n in frames if n + step not in frames) for step in (-1, 1))
+        return [{"first": first, "last": last} for first, last in zip(firsts, lasts)]
+
+    def by_plate(needs):
+        return [{"plate": plate, "frames": spans({n for of, n in needs if of == plate})} for plate in plates(needs)]
+
+    before, after = pairs(was), pairs(now)
+    gained, lost = after - before, before - after
+    new_order = spans({frame for _, frame in ordered(now) - ordered(was)})
+    new_jobs = {f"new_{kind}": [job for job in now[kind] if job not in was[kind]] for kind in ("pause_jobs", "resume_jobs")}
+    assert gained or lost or not (new_order or any(new_jobs.values())), shot
+
+    kinds = [(after and not before, "added"), (before and not after, "omitted"), (plates(before) != plates(after), "replated"),
+             (gained and lost, "recut"), (gained, "extended"), (lost, "trimmed"), (set(was["reels"]) != set(now["reels"]), "moved")]
+    kind = next((name for fits, name in kinds if fits), None)
+    return kind and {
+        "shot": shot, "change": kind, "was_reels": was["reels"], "reels": now["reels"],
+        "gained": by_plate(gained), "lost": by_plate(lost), "was_status": was["status"], "status": now["status"],
+        "plays_with": max(bare["usable_versions"], default=None), "new_order": new_order, **new_jobs}
+
+
+def changes_between(*reports):
+    unknown = {"status": "unneeded", "reels": [], "needed": [], "usable_versions": [], "order": [], "pause_jobs": [], "resume_jobs": []}
+    was, now, bare = ({entry["shot"]: entry for entry in shots} for shots in reports)
+    changes = (change_of(shot, *(each.get(shot, unknown) for each in (was, now, bare))) for shot in sorted({*was, *now}))
+    return [change for change in changes if change]
+
+
 # ## The run
 
 film = {"name": "epic", "revision": "r1", "reels": reels, "sequences": sequences,
@@ -186,6 +227,9 @@ statuses = collections.Counter(entry["status"] for entry in entries)
 assert len(statuses) == 8, statuses
 assert f", {statuses['ready']} ready, {statuses['unneeded']} unneeded\n" in report()
 
+film["earlier"] = {"r1": copy.deepcopy({"reels": reels, "sequences": sequences})}
+film["revision"] = "r2"
+
 # Every clip moves to a new place in any reel, and no order changes.
 moved = [each for reel in reels for each in sequences[reel]]
 rng.shuffle(moved)
@@ -195,3 +239,34 @@ for i, reel in enumerate(reels):
     sequences[reel] = moved[i::REELS]
 for before, after in zip(entries, json.loads(report("--json"))["shots"], strict=True):
     assert {**before, "reels": None} == {**after, "reels": None}, (before, after)
+moves = json.loads(report("--json", "--since", "r1"))["changes"]
+assert {change["change"] for change in moves} == {"moved"}
+assert not any(change["new_order"] or change["new_pause_jobs"] or change["new_resume_jobs"] for change in moves)
+
+# Then a third of the clips are changed in some other way too.
+for each in (each for clips in sequences.values() for each in clips if rng.random() < 1 / 3):
+    source, timing = each["source"], each["timing"]
+    source.pop("plate_frames", None)
+    match rng.choice(["length", "start", "shot", "plate"]):
+        case "length":
+            timing["length"] = max(timing["length"] + rng.randint(-10, 10), 1)
+        case "start":
+            timing["source_start"] += rng.randint(-10, 10)
+        case "shot" if source["type"] == "shot":
+            source["id"] = f"s{rng.randrange(2 * SHOTS)}"
+        case "plate" if source["type"] == "shot":
+            source["plate"] = any_plate(0.5)
+
+started = time.monotonic()
+printed = report("--json", "--since", "r1")
+print(f"comparing two revisions took {time.monotonic() - started:.1f} s")
+
+usual, bare = json.loads(report("--json")), json.loads(report("--json", "--spares", "0"))
+changes, document = changes_between(entries, usual["shots"], bare["shots"]), json.loads(printed)
+for found, expected in zip(document["changes"], changes, strict=True):
+    assert found == expected, (found, expected)
+assert document == {**usual, "since": "r1", "changes": changes}
+assert len({change["change"] for change in changes}) == 7
+
+new_frames = sum(len(frames_in(change["new_order"])) for change in changes)
+assert report("--since", "r1").endswith(f"\n\n{len(changes):,} changed shots, {new_frames:,} new frames to order\n")
