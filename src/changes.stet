@@ -1,9 +1,9 @@
 // Compares the reviews of two cuts, made with the same spares and the same work from the vendor.
 import ./cut { Name, VersionNumber }
 import ./frames { Frames }
-import ./review { ShotReview }
+import ./review { ShotReview, has_no_empty_plate }
 import ./status { Status }
-import ./work { Job }
+import ./work { Job, Version }
 
 // A shot's change is the first of these that fits.
 pub type Kind = added | omitted | replated | recut | extended | trimmed | moved
@@ -23,17 +23,166 @@ pub data Change {
   new_resume: List<Job>,
 }
 
+// ## What a change has to say
+
+pub spec fn is_listed(by_plate: [(Name, Frames)], plate: Name, frame: Int) -> Bool {
+  any listed in by_plate { listed.0 == plate and listed.1.has(frame) }
+}
+
+spec fn is_gained(was: ShotReview, now: ShotReview, plate: Name, frame: Int) -> Bool {
+  is_listed(now.needed, plate, frame) and not is_listed(was.needed, plate, frame)
+}
+
+spec fn uses_plate(shot: ShotReview, plate: Name) -> Bool {
+  any frame: Int { is_listed(shot.needed, plate, frame) }
+}
+
+pub spec fn is_ordered(shot: ShotReview, plate: Name, frame: Int) -> Bool {
+  shot.plan is some(plan) and plan.plate == plate and plan.order.has(frame)
+}
+
+// What each kind means, as in README.md.
+pub spec fn kind_between(was: ShotReview, now: ShotReview) -> Kind? {
+  opaque
+
+  was_needed = any plate: Name { uses_plate(was, plate) }
+  is_needed = any plate: Name { uses_plate(now, plate) }
+  gains = any plate: Name, frame: Int { is_gained(was, now, plate, frame) }
+  loses = any plate: Name, frame: Int { is_gained(now, was, plate, frame) }
+
+  if was_needed != is_needed {
+    return if is_needed { :added } else { :omitted }
+  }
+
+  if any plate: Name { uses_plate(was, plate) != uses_plate(now, plate) } { return :replated }
+  if gains {
+    return if loses { :recut } else { :extended }
+  }
+
+  if loses { return :trimmed }
+  if any reel: Text { was.reels.has(reel) != now.reels.has(reel) } { :moved } else { none }
+}
+
+pub spec fn Change.is_right(self, was: ShotReview, now: ShotReview, bare: ShotReview) -> Bool {
+  opaque
+
+  kind_between(was, now) == @kind
+    and lists_gains(@gained, was, now)
+    and lists_gains(@lost, now, was)
+    and @was_status == was.status
+    and @status == now.status
+    and is_newest(@plays_with, bare.usable)
+    and is_new_order(@new_order, was, now)
+    and are_new(@new_pause, was.pause, now.pause)
+    and are_new(@new_resume, was.resume, now.resume)
+}
+
+spec fn lists_gains(gains: [(Name, Frames)], was: ShotReview, now: ShotReview) -> Bool {
+  every plate: Name, frame: Int {
+    is_listed(gains, plate, frame) == is_gained(was, now, plate, frame)
+  }
+}
+
+spec fn is_newest(found: VersionNumber?, versions: [Version]) -> Bool {
+  number = found else return versions.is_empty()
+  (any version in versions { version.number == number })
+    and every version in versions { version.number <= number }
+}
+
+spec fn is_new_order(order: Frames, was: ShotReview, now: ShotReview) -> Bool {
+  every frame: Int {
+    order.has(frame)
+      == (now.plan is some(plan)
+        and plan.order.has(frame)
+        and not is_ordered(was, plan.plate, frame))
+  }
+}
+
+spec fn are_new(found: [Job], was: [Job], now: [Job]) -> Bool {
+  every job: Job { found.has(job) == (now.has(job) and not was.has(job)) }
+}
+
+pub spec fn review_of(reviews: [ShotReview], shot: Name) -> ShotReview {
+  opaque
+
+  claim result.shot == shot
+  claim if any each in reviews { each.shot == shot } {
+    reviews.has(result)
+  } else {
+    result == review.of_unknown_shot(shot)
+  }
+
+  reviews.first_where(each => each.shot == shot) else review.of_unknown_shot(shot)
+}
+
+spec fn has_changed(earlier: [ShotReview], later: [ShotReview], shot: Name) -> Bool {
+  kind_between(review_of(earlier, shot), review_of(later, shot)) is not none
+}
+
+spec fn Change.is_between(
+  self,
+  earlier: [ShotReview],
+  later: [ShotReview],
+  bare: [ShotReview],
+) -> Bool {
+  @is_right(review_of(earlier, @shot), review_of(later, @shot), review_of(bare, @shot))
+}
+
+// As in what `review.of_film` returns, no shot is there twice and no plate is without frames.
+pub spec fn are_tidy(reviews: [ShotReview]) -> Bool {
+  reviews.all_distinct(each => each.shot)
+    and every each in reviews { has_no_empty_plate(each.needed) }
+}
+
+// ## Comparing
+
 // Lists the shots that changed, in order of name. `bare` reviews the later cut with no spares.
 pub fn between(earlier: [ShotReview], later: [ShotReview], bare: [ShotReview]) -> List<Change> {
+  proved require are_tidy(earlier), are_tidy(later), are_tidy(bare)
+
+  // Each shot that changed is listed once, and no other is.
+  claim every shot: Name {
+    (any change in result { change.shot == shot }) == has_changed(earlier, later, shot)
+  }
+
+  claim result.all_distinct(change => change.shot)
+  claim every change in result { change.is_between(earlier, later, bare) }
+
   was = by_shot(earlier)
   now = by_shot(later)
   on_screen = by_shot(bare)
-  shots = was.keys() + now.keys().filter(shot => not was.has(shot))
-  shots.sorted()
-    .filter_map(shot => of_shot(look_up(was, shot), look_up(now, shot), look_up(on_screen, shot)))
+  var shots = was.keys() + now.keys().filter(shot => not was.has(shot))
+  shots.sort()
+  prove shots.all_distinct(shot => shot)
+  prove every shot: Name { shots.has(shot) or not has_changed(earlier, later, shot) }
+
+  var changes = List<Change>()
+  for at, shot in shots {
+    invariant every id: Name {
+      (any change in changes { change.shot == id })
+        == (shots[..at].has(id) and has_changed(earlier, later, id))
+    }
+
+    invariant changes.all_distinct(change => change.shot)
+    invariant every change in changes { change.is_between(earlier, later, bare) }
+
+    if of_shot(look_up(was, shot), look_up(now, shot), look_up(on_screen, shot)) is some(change) {
+      changes.push(change)
+    }
+  }
+
+  changes
 }
 
 fn by_shot(reviews: [ShotReview]) -> Map<Name, ShotReview> {
+  proved require are_tidy(reviews)
+  claim every shot: Name {
+    result.has(shot) == any each in reviews { each.shot == shot }
+  }
+
+  claim every shot: Name { look_up(result, shot) == review_of(reviews, shot) }
+  claim every _, each in result { has_no_empty_plate(each.needed) }
+
   Map.of(reviews, each => (each.shot, each))
 }
 
@@ -44,6 +193,10 @@ fn look_up(reviews: Map<Name, ShotReview>, shot: Name) -> ShotReview {
 
 // Returns none if the shot hasn't changed.
 fn of_shot(was: ShotReview, now: ShotReview, bare: ShotReview) -> Change? {
+  proved require has_no_empty_plate(was.needed), has_no_empty_plate(now.needed)
+  claim (result is none) == (kind_between(was, now) is none)
+  claim if result is some(change) { change.shot == now.shot and change.is_right(was, now, bare) }
+
   gained = needed_only_by(now, was)
   lost = needed_only_by(was, now)
   kind = try kind_of(was, now, not gained.is_empty(), not lost.is_empty())
@@ -64,30 +217,62 @@ fn of_shot(was: ShotReview, now: ShotReview, bare: ShotReview) -> Change? {
 }
 
 fn kind_of(was: ShotReview, now: ShotReview, gains: Bool, loses: Bool) -> Kind? {
+  proved require has_no_empty_plate(was.needed), has_no_empty_plate(now.needed)
+  proved require gains == any plate: Name, frame: Int { is_gained(was, now, plate, frame) }
+  proved require loses == any plate: Name, frame: Int { is_gained(now, was, plate, frame) }
+  claim result == kind_between(was, now)
+
+  prove was.needed.is_empty() or uses_plate(was, was.needed[0].0)
+  prove now.needed.is_empty() or uses_plate(now, now.needed[0].0)
+
   if was.needed.is_empty() and gains { return :added }
   if now.needed.is_empty() and loses { return :omitted }
-  if plates_of(was) != plates_of(now) { return :replated }
+  if not have_same_plates(was, now) { return :replated }
   if gains and loses { return :recut }
   if gains { return :extended }
   if loses { return :trimmed }
-  if Set.of(was.reels) != Set.of(now.reels) { return :moved }
+  if not have_same_reels(was, now) { return :moved }
   none
 }
 
-fn plates_of(shot: ShotReview) -> Set<Name> { Set.of(shot.needed.map(((plate, _)) => plate)) }
+fn have_same_reels(was: ShotReview, now: ShotReview) -> Bool {
+  claim result == every reel: Text { was.reels.has(reel) == now.reels.has(reel) }
+
+  Set.of(was.reels) == Set.of(now.reels)
+}
+
+fn have_same_plates(was: ShotReview, now: ShotReview) -> Bool {
+  proved require has_no_empty_plate(was.needed), has_no_empty_plate(now.needed)
+  claim result == every plate: Name { uses_plate(was, plate) == uses_plate(now, plate) }
+
+  plates_of(was) == plates_of(now)
+}
+
+fn plates_of(shot: ShotReview) -> Set<Name> {
+  proved require has_no_empty_plate(shot.needed)
+  claim every plate: Name { result.has(plate) == uses_plate(shot, plate) }
+
+  Set.of(shot.needed.map(((plate, _)) => plate))
+}
 
 fn needed_only_by(one: ShotReview, other: ShotReview) -> List<(Name, Frames)> {
+  claim lists_gains(result, other, one) and has_no_empty_plate(result)
+
   one.needed
     .map(((plate, frames)) => (plate, frames.without(frames_needed(other, plate))))
     .filter(((_, frames)) => not frames.is_empty())
 }
 
 fn frames_needed(shot: ShotReview, plate: Name) -> Frames {
+  claim every frame: Int { result.has(frame) == is_listed(shot.needed, plate, frame) }
+
   Frames.of(shot.needed.filter(listed => listed.0 == plate).flat_map(listed => listed.1.spans))
 }
 
 // A shot that gains nothing can have one too, if its order now extends another version.
 fn new_order(was: ShotReview, now: ShotReview) -> Frames {
+  claim is_new_order(result, was, now)
+
   plan = now.plan else return Frames.of([])
   if was.plan is some(earlier) and earlier.plate == plan.plate {
     plan.order.without(earlier.order)
@@ -97,6 +282,8 @@ fn new_order(was: ShotReview, now: ShotReview) -> Frames {
 }
 
 fn new_jobs(was: [Job], now: [Job]) -> List<Job> {
+  claim are_new(result, was, now)
+
   known = Set.of(was)
   now.filter(job => not known.has(job))
 }

@@ -12,7 +12,7 @@ import ./cut { Cut, Name }
 import ./editorial
 import ./report { Comparison, Report }
 import ./report_json
-import ./review
+import ./review { ShotReview }
 import ./timing { Count }
 import ./vendor
 import ./work { ShotWork }
@@ -45,7 +45,42 @@ fn patient(api: web.Client) -> web.Client {
   web.Client { ..api, timeout: 30s, retry }
 }
 
+spec fn was_fetched(film: Str, revision: Str) -> Bool {
+  any editorial.fetch_cut(_, name, wanted) returned _ { name == film and wanted == revision }
+}
+
+// Whether it's the whole review of a revision that was fetched, against the work that was.
+spec fn is_review(shots: [ShotReview], film: Str, revision: Str, spares: Int) -> Bool {
+  any review.of_film(cut, work, used) returned reviewed {
+    shots == reviewed
+      and used == spares
+      and any editorial.fetch_cut(_, name, wanted) returned fetched {
+        name == film and wanted == revision and identical(cut, fetched)
+      }
+      and any vendor.fetch_work(_, name) returned fetched {
+        name == film and identical(work, fetched)
+      }
+  }
+}
+
 fn make_report(edit_api: web.Client, vendor_api: web.Client, options: Options) -> Report {
+  claim vendor.fetch_work.calls.size <= 1
+  claim if succeeds {
+    is_review(result.shots, options.film, options.revision, options.spares)
+  }
+
+  claim if succeeds { result.since?.revision == options.since }
+
+  // The changes are those between the two revisions that were asked for, with the same spares.
+  claim if succeeds and result.since is some(comparison) {
+    any changes.between(earlier, later, bare) returned changed {
+      comparison.changes == changed
+        and is_review(earlier, options.film, comparison.revision, options.spares)
+        and later == result.shots
+        and is_review(bare, options.film, options.revision, 0)
+    }
+  }
+
   since = options.since else return check_film(edit_api, vendor_api, options).0
 
   // This is a whole run on that revision. It comes first, so that whatever would fail such a run is
@@ -110,6 +145,14 @@ fn main() -> u8 {
   // Nothing is reported until the whole cut and all of the vendor's lists have been read.
   claim before io.write_stdout(_) {
     editorial.fetch_cut returned _ and vendor.fetch_work returned _
+  }
+
+  // With --since, that goes for both revisions.
+  claim before io.write_stdout(_) {
+    any cli.read<Options>(_) returned options {
+      was_fetched(options.film, options.revision)
+        and if options.since is some(since) { was_fetched(options.film, since) }
+    }
   }
 
   claim never uses Stdout except [io.write_stdout, cli.read, cli.report]

@@ -59,6 +59,10 @@ spec fn lists_needed(needed: [(Name, Frames)], shot_needs: [Need]) -> Bool {
   }
 }
 
+pub spec fn has_no_empty_plate(by_plate: [(Name, Frames)]) -> Bool {
+  every listed in by_plate { not listed.1.is_empty() }
+}
+
 spec fn ShotReview.lists_usable(self, shot_needs: [Need], versions: [Version]) -> Bool {
   every version in @usable { versions.has(version) and is_usable(version, shot_needs) }
     and every version in versions {
@@ -164,6 +168,9 @@ pub fn of_film(film: Cut, work_by_shot: Map<Name, ShotWork>, spares: Count) -> L
   }
 
   claim if succeeds { result.all_distinct(review => review.shot) }
+  claim if succeeds {
+    every review in result { has_no_empty_plate(review.needed) }
+  }
 
   // Each is judged on just the frames that the film needs of it, and on its own versions and jobs.
   claim if succeeds {
@@ -256,6 +263,7 @@ fn of_shots(all_needs: [Need], work_by_shot: Map<Name, ShotWork>) -> List<ShotRe
   }
 
   claim every review in result { is_safe_for(review, all_needs) }
+  claim every review in result { has_no_empty_plate(review.needed) }
   claim every review in result { (review.status is :ready) == (review.usable.size > 0) }
 
   needs_by_shot = all_needs.group_by(need => need.shot.id)
@@ -273,11 +281,24 @@ fn of_shots(all_needs: [Need], work_by_shot: Map<Name, ShotWork>) -> List<ShotRe
 }
 
 // The review of a shot that `of_film` leaves out, since neither side knows it.
-pub fn of_unknown_shot(shot: Name) -> ShotReview { of_shot(shot, [], ShotWork {}) }
+pub fn of_unknown_shot(shot: Name) -> ShotReview {
+  ShotReview {
+    shot,
+    status: :unneeded,
+    reels: [],
+    needed: [],
+    usable: [],
+    plan: none,
+    pause: [],
+    resume: [],
+    superseded: [],
+  }
+}
 
 fn of_shot(shot: Name, shot_needs: [Need], shot_work: ShotWork) -> ShotReview {
   claim result.shot == shot and is_safe_for(result, shot_needs)
   claim result.is_right(shot_needs, shot_work.versions, shot_work.jobs)
+  claim has_no_empty_plate(result.needed)
   claim (result.status is :ready) == (result.usable.size > 0)
 
   var plan: Plan? = none, resume = List<Job>()
@@ -306,9 +327,13 @@ fn of_shot(shot: Name, shot_needs: [Need], shot_work: ShotWork) -> ShotReview {
 }
 
 fn frames_by_plate(shot_needs: [Need]) -> List<(Name, Frames)> {
-  claim lists_needed(result, shot_needs)
+  claim lists_needed(result, shot_needs) and has_no_empty_plate(result)
 
   plates = Set.of(shot_needs.map(need => need.shot.plate)).keys().sorted()
+  prove every plate in plates {
+    any need in shot_needs { is_wanted(need.span.first, plate, shot_needs) }
+  }
+
   plates.map(plate => (plate, status.frames_wanted(plate, shot_needs)))
 }
 
