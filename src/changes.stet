@@ -128,6 +128,20 @@ spec fn Change.is_between(
   @is_right(review_of(earlier, @shot), review_of(later, @shot), review_of(bare, @shot))
 }
 
+// Whether each shot that changed is listed once, with the right change, and no other is.
+pub spec fn are_changes(
+  found: [Change],
+  earlier: [ShotReview],
+  later: [ShotReview],
+  bare: [ShotReview],
+) -> Bool {
+  found.all_distinct(change => change.shot)
+    and every shot: Name {
+      (any change in found { change.shot == shot }) == has_changed(earlier, later, shot)
+    }
+    and every change in found { change.is_between(earlier, later, bare) }
+}
+
 // As in what `review.of_film` returns, no shot is there twice and no plate is without frames.
 pub spec fn are_tidy(reviews: [ShotReview]) -> Bool {
   reviews.all_distinct(each => each.shot)
@@ -139,14 +153,7 @@ pub spec fn are_tidy(reviews: [ShotReview]) -> Bool {
 // Lists the shots that changed, in order of name. `bare` reviews the later cut with no spares.
 pub fn between(earlier: [ShotReview], later: [ShotReview], bare: [ShotReview]) -> List<Change> {
   proved require are_tidy(earlier), are_tidy(later), are_tidy(bare)
-
-  // Each shot that changed is listed once, and no other is.
-  claim every shot: Name {
-    (any change in result { change.shot == shot }) == has_changed(earlier, later, shot)
-  }
-
-  claim result.all_distinct(change => change.shot)
-  claim every change in result { change.is_between(earlier, later, bare) }
+  claim are_changes(result, earlier, later, bare)
 
   was = by_shot(earlier)
   now = by_shot(later)
