@@ -41,6 +41,7 @@ three more rules under "Limits".
   delivered is ignored.
 - A version that's listed to update is to be replaced by the newest usable one, even if that's older.
 - The version that a changed shot plays with never makes it ready or shrinks its order.
+- The totals of the changes have commas from 1,000 up, as the report's title does.
 - With `--since ID`, a fault in ID or in the vendor's lists is reported with ID's name, and ahead of
   any in the revision being checked. A fault in that revision alone is reported as without `--since`.
 - The run fails if a revision has no reels, a sequence is nested in itself, a clip's type is unknown,

@@ -36,7 +36,7 @@ To update in the edit
 Set `EDIT_URL`, `EDIT_TOKEN`, `VENDOR_URL` and `VENDOR_TOKEN`. Each token is sent to its own server
 as a bearer token, so a URL has to be https unless it's on the same machine.
 
-    tmp/main FILM [--revision ID] [--spares N] [--json]
+    tmp/main FILM [--revision ID] [--since ID] [--spares N] [--json]
 
 The default is the latest revision, with 8 spare frames at each end. It exits with 0 after a report,
 whatever that found, with 1 if anything couldn't be read or used, and with 2 for a wrong option or
@@ -52,6 +52,59 @@ setting. There's never a partial report.
 | not delivered | There's no version |
 | mixed plates | The edit uses several plates for the shot, so no one version can do. Nothing is ordered until the editors fix that |
 | unneeded | The vendor knows the shot, and no reel uses it |
+
+## What changed since another revision
+`--since ID` reads that revision too, in full, and adds the changes after the usual report:
+
+    python3 demo/servers.py tmp/main tide --since r41
+
+```text
+Changes since r41
+  Shot   Change    Was in  Now in  Gained                          Lost
+  dock   moved     reel2   reel1   -                               -
+  gull   replated  reel2   reel2   1001..1026 of B007              1001..1026 of B006
+  wave   extended  reel1   reel1   1001..1008, 1061..1072 of A002  -
+  whale  omitted   reel1   -       -                               1001..1066 of A003
+
+What the changes cost
+  Shot   Was            Now        Plays with  New order               Pause  Resume
+  gull   ready          outdated   -           1001..1026              -      -
+  wave   ready          too short  v1          1001..1008, 1061..1072  -      -
+  whale  not delivered  unneeded   -           -                       j1     -
+
+4 changed shots, 46 new frames to order
+```
+
+Both cuts are judged by today's rules, with the same spares, against one reading of the vendor's
+lists. So **"was" means how things would stand now if the edit hadn't changed,** and not what a report
+said at the time. ID may be any revision, even the one being checked, but not `latest`. Anything that
+would fail a run on ID alone fails this one, with a message that names ID.
+
+A shot gains the frames of each plate that are needed now and weren't before, and loses the reverse.
+Its change is the first of these that fits. Another place in the same reel, another order of reels or
+another version cut in is no change.
+
+| Change | Meaning |
+|-|-|
+| added | It wasn't needed before, and is now |
+| omitted | It was, and isn't now |
+| replated | Its set of plates differs |
+| recut | It both gains and loses |
+| extended | It gains |
+| trimmed | It loses |
+| moved | Its set of reels differs. That costs nothing, so it isn't in the second table |
+
+| Cost | Meaning |
+|-|-|
+| Was, Now | Its status in each cut. In one that doesn't use it, that's unneeded, even if the vendor has never heard of it |
+| Plays with | The newest version that would be usable in the cut being checked with `--spares 0` |
+| New order | The frames in its order now that the other cut wouldn't have ordered from that plate. Even a trim can have some, if another version is now the one to extend |
+| Pause, Resume | The jobs that are to pause or resume now, and wouldn't have been before |
+
+With `--json`, the document gains `since`, the id, and `changes`, in order of shot. Each change always
+has `shot`, `change`, `was_reels`, `reels`, `gained`, `lost`, `was_status`, `status`, `plays_with`,
+`new_order`, `new_pause_jobs` and `new_resume_jobs`. `gained` and `lost` are shaped like a shot's
+`needed`, and `new_order` like its `order`. `plays_with` is a number or null.
 
 ## The servers
 Both answer GET requests with JSON. demo/tide.json has a sample of each record.
@@ -100,6 +153,8 @@ These hold for any answers that the servers give. Each is about a run that ends 
   plate and frames, and is approved exactly when it has an approval later than all of its rejections.
 - No report is printed until all of that has been read. The review is of that cut and those lists,
   with the spares that were asked for.
+- With `--since`, nothing is printed until both revisions have been read. The changes are between
+  those two, with the same spares and one reading of the vendor's lists.
 
 **The review** (src/review.stet and src/spares.stet, with "needed" defined in src/playback.stet)
 - The needed frames are exactly those that a reel shows, however they're nested or retimed, those
@@ -130,6 +185,15 @@ These hold for any answers that the servers give. Each is about a run that ends 
   wholly in view before and after, and the speeds around it scale the spares alike, everywhere that
   it's seen. A move from normal speed into a slowed sequence isn't one of those, and is only tested.
 
+**Changes** (src/changes.stet and src/reconciling.stet)
+- A shot gains exactly the frames that are needed now and weren't before, and loses exactly the
+  reverse. So what it needed, less what it lost, plus what it gained, is what it needs now. A shot
+  that isn't listed needs just what it did.
+- Each shot that changed is listed once, and no other is. Its change and its costs are as in the
+  tables above. Finding the reels that it's in, which decide whether it moved, is only tested.
+- Every frame to order is either in a new order or would have been ordered before, and never both.
+  A moved shot has no new order, and no job that's newly to pause or resume.
+
 ## What's checked on every run
 That answers have the right shape and ranges, that no clip has an unknown field or shows a frame
 outside its `plate_frames`, that no sequence is nested in itself, that no page's cursor comes up
@@ -142,7 +206,8 @@ twice, and that a list's pages keep bringing new items.
   records forever, and it's slow if the nesting makes millions of separate stretches of frames.
 - Which version to extend when several could be, and that an exact repeat in a list counts once.
 - Which reels a shot is in, which version to update to, and the order of the rows.
-- The command line, and the text and JSON that are printed. The proofs stop at the review.
+- The command line, the messages, and the text and JSON that are printed, with their totals. The
+  proofs stop at the review and the changes.
 
-test/feature.py compares the built program with a plain model on a film of 5,000 shots, which takes
-the program under a second.
+test/feature.py compares the built program with a plain model on a film of 5,000 shots, and on a
+recut of it. Each run takes the program under a second, apart from waiting for the servers.
