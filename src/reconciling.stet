@@ -77,7 +77,7 @@ pub proof fn changes_add_up(
   }
 
   reviews_are_right(before, work_by_shot, spares)
-  reviews_are_right(after, work_by_shot, spares)
+  reviews_are_right(after, work_by_shot, spares)  // It's the same for both cuts.
   prove every found: List<Change>, earlier: List<ShotReview>, later: List<ShotReview>, bare: List<ShotReview> {
     if are_reviews(earlier, before, work_by_shot, spares)
         and are_reviews(later, after, work_by_shot, spares)
@@ -88,7 +88,7 @@ pub proof fn changes_add_up(
     }
   } by {
     lists_what_is_needed(earlier, before, work_by_shot, spares)
-    lists_what_is_needed(later, after, work_by_shot, spares)
+    lists_what_is_needed(later, after, work_by_shot, spares)  // So is this.
     gains_are_exact(found, earlier, later, bare, before, after, spares)
     same_needs_same_work(earlier, later, before, after, work_by_shot, spares)
     costs_are_exact(found, earlier, later, bare)

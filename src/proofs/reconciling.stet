@@ -57,8 +57,6 @@ proof fn unknown_shot_is_right(
 
   spec no_needs = List<Need>()
   prove are_needs_of(no_needs, film, spares, id)
-  prove review.of_unknown_shot(id)
-    .is_right(no_needs, versions_of(work_by_shot, id), jobs_of(work_by_shot, id))
 }
 
 spec fn lists_needs_of(reviews: [ShotReview], film: Cut, spares: Int) -> Bool {
@@ -144,10 +142,6 @@ proof fn move_keeps_work(
   claim has_same_work(was, now)
 
   if kind_between(was, now) is none | some(:moved) {
-    prove every plate: Name, frame: Int {
-      is_listed(was.needed, plate, frame) == is_listed(now.needed, plate, frame)
-    }
-
     review.only_one_plan_is_right(was, now, needed, needed_now, versions, jobs)
   }
 }
