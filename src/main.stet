@@ -69,6 +69,15 @@ fn make_report(edit_api: web.Client, vendor_api: web.Client, options: Options) -
     is_review(result.shots, options.film, options.revision, options.spares)
   }
 
+  claim if succeeds {
+    any review.of_film(film, _, spares) returned shots {
+      result.shots == shots
+        and result.revision == film.revision
+        and result.reels == film.reels
+        and result.spares == spares
+    }
+  }
+
   claim if succeeds { result.since?.revision == options.since }
 
   // The changes are those between the two revisions that were asked for, with the same spares.
