@@ -1,7 +1,10 @@
 # Notes
 
 ## Open questions
-None.
+- Should `--reel` also point out a job that only another reel needs? The ticket asks for the jobs that
+  "the reel has no use for", to pause them, but pausing that one would break rule 6. So it isn't
+  listed. For rules 1, 2 and 5, a shot that reels share also keeps the whole film's needed frames,
+  status and order, so it can be too short in a reel that has all of its own frames.
 
 ## Rules that must always hold
 1. A shot is ready only if one approved version has every frame that I need, spares included.
@@ -20,6 +23,10 @@ None.
 11. Every frame to order is either in a new order or would have been ordered before, and never both.
     A moved shot has no new order, and no job that's newly to pause or resume.
 12. No change is reported until every reel of both revisions has been read.
+13. With `--reel`, every shot that the reel uses is in its report, with every frame that the reel
+    needs of it.
+14. No row of that report is about any other shot, apart from a change to one that the reel used in
+    the other revision.
 
 ## Other rules
 README.md gives the servers' API, what each status and each change means, what a change costs, and
@@ -44,6 +51,11 @@ three more rules under "Limits".
 - The totals of the changes have commas from 1,000 up, as the report's title does.
 - With `--since ID`, a fault in ID or in the vendor's lists is reported with ID's name, and ahead of
   any in the revision being checked. A fault in that revision alone is reported as without `--since`.
+- `--reel` only chooses which shots and changes are listed. Each is as in the whole film's report, so
+  a shot that leaves for another reel is moved, and a fault in any reel fails the run.
+- A reel uses a shot if it needs a frame of it. A sequence that a revision doesn't list as a reel is no
+  reel of that revision, even if it's one in the other.
+- A `--reel` that the revision doesn't have is reported only if nothing else fails the run.
 - The run fails if a revision has no reels, a sequence is nested in itself, a clip's type is unknown,
   a job has no frames, or a job or version is listed twice with different details. An exact repeat
   counts once.
