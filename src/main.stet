@@ -10,6 +10,7 @@ import web
 import ./changes
 import ./cut { Cut, Name }
 import ./editorial
+import ./one_reel
 import ./report { Comparison, Report }
 import ./report_json
 import ./review { ShotReview }
@@ -25,12 +26,17 @@ data Options {
   film: Name,
   revision: Name = "latest",  // the revision of the edit to check
   since: RevisionId?,         // also show what changed since this revision, and what it costs
+  reel: Name?,                // report only on the shots that this reel uses
   spares: Count = 8,          // the spare frames needed at each end of a shot
   json: Bool,                 // print the report as JSON
 }
 
 Options is cli.Cli {
-  film as "FILM", revision as "--revision ID", since as "--since ID", spares as "--spares N"
+  film as "FILM",
+  revision as "--revision ID",
+  since as "--since ID",
+  reel as "--reel ID",
+  spares as "--spares N"
 }
 
 fn connect() -> (web.Client, web.Client) {
@@ -61,6 +67,11 @@ spec fn is_review(shots: [ShotReview], film: Str, revision: Str, spares: Int) ->
         name == film and identical(work, fetched)
       }
   }
+}
+
+fn requested_report(edit_api: web.Client, vendor_api: web.Client, options: Options) -> Report {
+  whole = make_report(edit_api, vendor_api, options)
+  if options.reel is some(reel) { one_reel.narrow(whole, reel) } else { whole }
 }
 
 fn make_report(edit_api: web.Client, vendor_api: web.Client, options: Options) -> Report {
@@ -168,7 +179,7 @@ fn main() -> u8 {
 
   options = cli.read<Options>("cutcheck") catch e { return cli.report(e) }
   (edit_api, vendor_api) = connect() catch e { return io.report(2, "cutcheck: {e}") }
-  found = make_report(edit_api, vendor_api, options) catch e {
+  found = requested_report(edit_api, vendor_api, options) catch e {
     return io.report(1, "cutcheck: {e}")
   }
 

@@ -20,6 +20,7 @@ shared type Servers {
   approvals: List<Approval>,
   latest: Text = "r7",  // the revision that has `sequences`
   earlier: Map<Text, Map<Text, List<Clip>>> = Map(),  // the sequences of any other revision
+  reels: Map<Text, List<Text>> = Map(),  // of each revision that doesn't have just reel1 and reel2
   asked: List<Text> = [],  // each call's path after the film, and its cursor
   hiccups: List<Int> = [],  // statuses for the next calls
   calls_until_delivery: Int? = none,  // how many calls the vendor answers before it delivers j1
@@ -51,8 +52,8 @@ Servers is Peers {
 fn Servers.answer(self, request: PeerRequest) -> FakeResponse {
   if request.route.size < 4 or request.route[2] != "tide" { return FakeResponse { status: 404 } }
   match (request.peer, request.route[3..]) {
-    ("edit", ["revisions", "latest"]) => revision_of(@latest)
-    ("edit", ["revisions", id]) if id == @latest or @earlier.has(id) => revision_of(id)
+    ("edit", ["revisions", "latest"]) => @revision_of(@latest)
+    ("edit", ["revisions", id]) if id == @latest or @earlier.has(id) => @revision_of(id)
     ("edit", ["revisions", revision, "sequences", id]) => {
       sequences = if revision == @latest { @sequences } else { @earlier.get(revision) else Map() }
       clips = sequences.get(id) else return FakeResponse { status: 404 }
@@ -67,8 +68,9 @@ fn Servers.answer(self, request: PeerRequest) -> FakeResponse {
   }
 }
 
-fn revision_of(id: Str) -> FakeResponse {
-  FakeResponse { body: `{"id":` + json.quote(id) + `,"reels":["reel1","reel2"]}` }
+fn Servers.revision_of(self, id: Str) -> FakeResponse {
+  reels: List<Text> = @reels.get(id) else ["reel1", "reel2"]
+  FakeResponse { body: json.object().put("id", id).put("reels", reels).finish() }
 }
 
 fn page_of<T: Json>(items: [T], request: PeerRequest) -> FakeResponse {
@@ -354,8 +356,8 @@ fn deliver_approved(version: Size, first: Frame, last: Frame) {
 }
 
 // Each row of the report, after its section's title, with one space between columns.
-fn findings() -> List<Text> {
-  run = run_command("tide")
+fn findings(command: Str = "tide") -> List<Text> {
+  run = run_command(command)
   expect run.exit_code == 0
   run.stdout.split_text("\n\n").list()[1..].flat_map(section => {
     lines = section.lines()
@@ -851,6 +853,147 @@ test "whatever fails, the changes are whole or there's no report" {
 test "--since needs a revision's own id" {
   with_servers(() => {
     run = run_command(each("tide --since latest", "tide --since ''", "tide --since"))
+    expect run.exit_code == 2 and run.stdout == "" and Peers.asked.is_empty()
+  })
+}
+
+// ## One reel
+
+// In r2, a is too short in reel1, b is ready and nested in reel2, reel3 has no effects, and z is
+// unneeded.
+fn start_three_reels() {
+  start_film([clip(shot("a"), 0, 28, 1009)], [clip(nested("n"), 0, 10, 0)])
+  Peers.latest = "r2"
+  Peers.reels["r2"] = ["reel1", "reel2", "reel3"]
+  Peers.sequences["reel3"] = [clip(:footage, 0, 10, 0)]
+  Peers.sequences["n"] = [clip(:shot(Shot { id: "b", plate: "B", version: 1 }), 0, 10, 1009)]
+  Peers.jobs = [taken("j1", "a", 2000, 2010), Job { ..taken("j2", "z", 1001, 1020), plate: "Z" }]
+  deliver_approved(1, 1001, 1040)
+  for version in 1..=2 {
+    Peers.deliveries.push(Delivery { ..delivered("b", version, 1001, 1026), plate: "B" })
+    Peers.approvals.push(decided(1 + version, "b", version))
+  }
+}
+
+test "--reel leaves out other shots and their jobs" {
+  with_servers(() => {
+    start_three_reels()
+    stdout = """
+      tide, revision r2: reel1 only, 8 spare frames at each end
+      1 too short
+
+      Shots
+        Shot  Status     Usable  Reels  Needed
+        a     too short  -       reel1  1001..1044 of A
+
+      To order
+        Shot  Plate  As               Count  Frames
+        a     A      extension of v1  4      1041..1044
+
+      Can be paused
+        Job  Shot  Plate  Frames      Why
+        j1   a     A      2000..2010  the frames aren't in the cut
+
+      """
+    expect run_command("tide --reel reel1") == CommandResult { stdout }
+  })
+}
+
+test "a reel has the shots that are nested in it, but not those outside the part that it uses" {
+  with_servers(() => {
+    start_three_reels()
+    if each(false, true) { Peers.sequences["n"].push(clip(shot("a"), 10, 28, 1009)) }
+    expect run_command("tide --reel reel2").stdout.lines()[1] == "1 ready"
+    expect findings("tide --reel reel2")
+      == ["Shots: b ready v2, v1 reel2 1001..1026 of B", "To update in the edit: b v1 v2"]
+  })
+}
+
+test "a reel with no effects says so" {
+  with_servers(() => {
+    start_three_reels()
+    stdout = "tide, revision r2: reel3 only, 8 spare frames at each end\nNo effects shots\n"
+    expect run_command("tide --reel reel3") == CommandResult { stdout }
+  })
+}
+
+test "the JSON names the reel, and still lists all of them" {
+  with_servers(() => {
+    start_three_reels()
+    start = `{"film":"tide","revision":"r2","reels":["reel1","reel2","reel3"],`
+    whole = run_command("tide --json").stdout
+    document = json.parse(whole)
+    shots = document.at("shots")
+    expect whole == start + `"spares":8,"shots":` + shots.json() + "}\n"
+    expect shots.items().map(entry => entry.at("shot").json()) == [`"a"`, `"b"`, `"z"`]
+
+    a = shots.item(0)
+    expect a.at("order").json() == `[{"first":1041,"last":1044}]`
+    expect a.at("pause_jobs").json() == `["j1"]`
+    expect run_command("tide --reel reel1 --json").stdout
+      == start + `"reel":"reel1","spares":8,"shots":[` + a.json() + "]}\n"
+  })
+}
+
+test "a paused job is to resume only in the report on its shot's reel" {
+  with_servers(() => {
+    start_three_reels()
+    Peers.jobs.push(taken("j3", "a", 1041, 1042, :paused))
+    pause = "Can be paused: j1 a A 2000..2010 the frames aren't in the cut"
+    expect findings("tide --reel reel1") == [
+      "Shots: a too short - reel1 1001..1044 of A",
+      "To order: a A extension of v1 2 1043..1044",
+      "Already on order: a A extension of v1 2 1041..1042",
+      "To resume: j3 a A 1041..1042",
+      pause,
+    ]
+    expect findings("tide --reel reel1 --spares 0")
+      == ["Shots: a ready v1 reel1 1009..1036 of A", pause]
+    expect findings("tide --reel reel2").all(row => not row.contains("j3"))
+  })
+}
+
+test "a shot that reels share is judged on all of them, so another reel's job isn't paused" {
+  with_servers(() => {
+    start_with_ready_shot()
+    Peers.sequences["reel2"] = [clip(shot("a"), 0, 5, 2008)]
+    Peers.jobs = [taken("j1", "a", 2000, 2010), taken("j2", "a", 3000, 3010)]
+    expect findings("tide --reel {each("reel1", "reel2")}") == [
+      "Shots: a too short - reel1, reel2 1001..1040, 2000..2020 of A",
+      "To order: a A extension of v1 10 2011..2020",
+      "Already on order: a A extension of v1 11 2000..2010",
+      "Can be paused: j2 a A 3000..3010 the frames aren't in the cut",
+    ]
+  })
+}
+
+test "nor is a job for the plate that another reel uses" {
+  with_servers(() => {
+    start_film([clip(shot("a", "B"), 0, 10, 1009)], [clip(shot("a"), 0, 24, 1009)])
+    Peers.jobs = [taken("j1", "a", 1001, 1040)]
+    expect findings("tide --reel reel1")
+      == ["Shots: a mixed plates - reel1, reel2 1001..1040 of A; 1001..1026 of B"]
+  })
+}
+
+test "there's no report on one reel if another can't be read" {
+  with_servers(() => {
+    _ = Peers.sequences.swap_remove("reel2")
+    expect complaint("tide --reel reel1") == complaint()
+  })
+}
+
+test "--reel has to name one of the revision's reels exactly" {
+  with_servers(() => {
+    start_three_reels()
+    id = each("reel9", "Reel1", "n")
+    expect complaint("tide --reel {id}") == "cutcheck: revision r2 has no reel called {id}\n"
+  })
+}
+
+test "--reel needs an id" {
+  with_servers(() => {
+    run = run_command(each("tide --reel ''", "tide --reel"))
     expect run.exit_code == 2 and run.stdout == "" and Peers.asked.is_empty()
   })
 }

@@ -13,6 +13,7 @@ pub data Report {
   film: Text,
   revision: Text,
   reels: List<Name>,
+  reel: Name? = none,  // the one whose shots these are, or none for the whole film
   spares: Int,
   shots: List<ShotReview>,
   since: Comparison? = none,
@@ -24,7 +25,7 @@ pub data Comparison { revision: Text, changes: List<Change> }
 // The servers choose the names, so all of them go through `format_table` or
 // `replace_control_chars`, and can't forge a line.
 pub fn Report.to_text(self) -> Text {
-  reels = @reels.size.with_noun("reel", "reels")
+  reels = if @reel is some(id) { "{id} only" } else { @reels.size.with_noun("reel", "reels") }
   spares = @spares.with_noun("spare frame", "spare frames")
   title = "{@film}, revision {@revision}: {reels}, {spares} at each end"
 

@@ -26,6 +26,11 @@ test "nor can the name of the revision that it's compared with" {
   expect forged.to_text().contains("hanges since r0\u{fffd}To order\n")
 }
 
+test "nor can a reel's" {
+  forged = Report { ..report_on([]), reel: "reel1\nTo order" }
+  expect forged.to_text().starts_with("tide, revision r1: reel1\u{fffd}To order only, ")
+}
+
 test "a shot with mixed plates shows each plate, and why each job can be paused" {
   clips = [clip(shot("S", "B"), 0, 10, 11), clip(shot("S", "A"), 10, 10, 21)]
   jobs = [job("j1", :active, 10, 19, "A"), job("j2", :active, 10, 19, "C")]

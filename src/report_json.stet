@@ -1,5 +1,5 @@
 // Writes the reviews for other programs to read. Every field is always there, so a script needn't
-// test for it, except that `since` and `changes` come only with --since.
+// test for it, except that `reel` comes only with --reel, and `since` and `changes` with --since.
 import json { Json }
 import ./changes { Change }
 import ./cut { Name }
@@ -11,6 +11,7 @@ data Document is Json {
   film: Text,
   revision: Text,
   reels: List<Name>,
+  reel: Name?,
   spares: Int,
   shots: List<Entry>,
   since: Text?,
@@ -53,11 +54,12 @@ ChangeEntry is Json { writes_null = true }
 data PlateFrames is Json { plate: Text, frames: List<Span> }
 
 pub fn encode(found: Report) -> Text {
-  Report { film, revision, reels, spares, shots, since } = found
+  Report { film, revision, reels, reel, spares, shots, since } = found
   document = Document {
     film,
     revision,
     reels,
+    reel,
     spares,
     shots: shots.map(entry),
     since: since?.revision,

@@ -1,0 +1,15 @@
+// Narrows the whole film's report to one reel. A shot is never judged by that reel alone, which
+// could call it ready while another reel lacks frames, or pause work that another reel needs.
+import ./cut { Name }
+import ./report { Report }
+
+pub data NoSuchReel { reel: Text, revision: Text }
+
+pub NoSuchReel is Shown {
+  fn text(self) -> LogLine { "revision {@revision} has no reel called {@reel}" }
+}
+
+pub fn narrow(take whole: Report, reel: Name) -> Report {
+  if not whole.reels.has(reel) { fail NoSuchReel { reel, revision: whole.revision } }
+  Report { ..whole, reel, shots: whole.shots.filter(shot => shot.reels.has(reel)) }
+}
