@@ -997,3 +997,76 @@ test "--reel needs an id" {
     expect run.exit_code == 2 and run.stdout == "" and Peers.asked.is_empty()
   })
 }
+
+test "with --since, the changes are those of the shots that the reel uses in either revision" {
+  with_servers(() => {
+    start_three_reels()
+    Peers.reels["r1"] = Peers.reels["r2"]
+    Peers.earlier["r1"] = Peers.sequences
+    Peers.earlier["r1"]["reel1"] = [
+      clip(shot("a"), 0, 24, 1009),
+      clip(shot("c", "C"), 24, 10, 1009),
+    ]
+    Peers.earlier["r1"]["reel2"] = [clip(nested("n"), 0, 12, 0)]
+    Peers.earlier["r1"]["n"] = [clip(Peers.sequences["n"][0].source, 0, 12, 1009)]
+
+    expect added_rows("tide --reel reel1") == [
+      "a | extended | reel1 | reel1 | 1041..1044 of A | -",
+      "c | omitted | reel1 | - | - | 1001..1026 of C",
+      "a | ready | too short | v1 | 1041..1044 | - | -",
+      "c | not delivered | unneeded | - | - | - | -",
+      "2 changed shots, 4 new frames to order",
+    ]
+    expect added_rows("tide --reel reel2") == [
+      "b | trimmed | reel2 | reel2 | - | 1027..1028 of B",
+      "b | too short | ready | v2 | - | - | -",
+      "1 changed shot, 0 new frames to order",
+    ]
+    expect added_text("tide --reel reel3") == "\nNo changes since r1\n"
+  })
+}
+
+test "the other revision needn't have the reel, but the one being checked must" {
+  with_servers(() => {
+    start_three_reels()
+    Peers.reels["r1"] = ["reel1"]
+    Peers.earlier["r1"] = Map.of_pairs([("reel1", Peers.sequences["reel1"])])
+
+    expect added_rows("tide --reel reel2") == [
+      "b | added | - | reel2 | 1001..1026 of B | -",
+      "b | unneeded | ready | v2 | - | - | -",
+      "1 changed shot, 0 new frames to order",
+    ]
+    expect complaint("tide --reel reel2 --revision r1" + each("", " --since r2"))
+      == "cutcheck: revision r1 has no reel called reel2\n"
+  })
+}
+
+test "a shot that leaves for another reel has moved in both reports, and costs nothing" {
+  with_servers(() => {
+    start_film([clip(shot("a"), 0, 24, 1009)])
+    Peers.jobs = [taken("j1", "a", 1001, 1020)]
+    recut([], [clip(shot("a"), 0, 24, 1009)])
+    expect findings("tide --reel reel1") == []
+    expect added_rows("tide --reel {each("reel1", "reel2")}")
+      == ["a | moved | reel1 | reel2 | - | -", "1 changed shot, 0 new frames to order"]
+  })
+}
+
+test "a shot that reels share is listed as changed, even if the change is in the other reel" {
+  with_servers(() => {
+    start_with_ready_shot()
+    recut([clip(shot("a"), 0, 24, 1009)], [clip(shot("a"), 0, 28, 1009)])
+    expect added_rows("tide --reel reel1") == [
+      "a | extended | reel1 | reel1, reel2 | 1041..1044 of A | -",
+      "a | ready | too short | v1 | 1041..1044 | - | -",
+      "1 changed shot, 4 new frames to order",
+    ]
+  })
+}
+
+test "a fault in the other revision is reported ahead of an unknown reel" {
+  with_servers(() => {
+    expect complaint("tide --reel reel9 --since r1") == complaint("tide --since r1")
+  })
+}

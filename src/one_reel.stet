@@ -1,7 +1,7 @@
 // Narrows the whole film's report to one reel. A shot is never judged by that reel alone, which
 // could call it ready while another reel lacks frames, or pause work that another reel needs.
 import ./cut { Name }
-import ./report { Report }
+import ./report { Comparison, Report }
 
 pub data NoSuchReel { reel: Text, revision: Text }
 
@@ -11,5 +11,12 @@ pub NoSuchReel is Shown {
 
 pub fn narrow(take whole: Report, reel: Name) -> Report {
   if not whole.reels.has(reel) { fail NoSuchReel { reel, revision: whole.revision } }
-  Report { ..whole, reel, shots: whole.shots.filter(shot => shot.reels.has(reel)) }
+
+  shots = whole.shots.filter(shot => shot.reels.has(reel))
+  since = whole.since.map(all => Comparison {
+    revision: all.revision,
+    changes: all.changes.filter(change => change.was_reels.has(reel) or change.reels.has(reel)),
+  })
+
+  Report { ..whole, reel, shots, since }
 }
