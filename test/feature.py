@@ -88,7 +88,9 @@ needed = collections.defaultdict(lambda: collections.defaultdict(set))
 cut_in = collections.defaultdict(set)
 
 
+# Adds to `needed` and `cut_in`, and returns the shots that it met.
 def play(name, window, reach):
+    shots = set()
     for each in sequences[name]:
         source, timing = each["source"], each["timing"]
         speed = fractions.Fraction(timing["speed"]["frames"], timing["speed"]["per"])
@@ -101,7 +103,7 @@ def play(name, window, reach):
             continue
         inner_reach = math.ceil(reach * abs(speed))
         if source["type"] == "sequence":
-            play(source["id"], used, inner_reach)
+            shots |= play(source["id"], used, inner_reach)
         else:
             margin = max(inner_reach, SPARES)
             frames = set(range(min(used) - margin, max(used) + margin + 1))
@@ -109,6 +111,8 @@ def play(name, window, reach):
                 frames &= frames_in([source["plate_frames"]])
             needed[source["id"]][source["plate"]].update(frames)
             cut_in[source["id"]].add(source["version"])
+            shots.add(source["id"])
+    return shots
 
 
 def frames_in(spans):
@@ -216,8 +220,7 @@ started = time.monotonic()
 printed = report("--json")
 print(f"{SHOTS} shots and {len(deliveries)} deliveries took {time.monotonic() - started:.1f} s")
 
-for reel in reels:
-    play(reel, None, SPARES)
+shots_in = {reel: play(reel, None, SPARES) for reel in reels}
 entries, versions_of, jobs_of = json.loads(printed)["shots"], by_shot(deliveries), by_shot(jobs)
 assert [entry["shot"] for entry in entries] == sorted({*needed, *versions_of, *jobs_of})
 for entry in entries:
@@ -270,3 +273,12 @@ assert len({change["change"] for change in changes}) == 7
 
 new_frames = sum(len(frames_in(change["new_order"])) for change in changes)
 assert report("--since", "r1").endswith(f"\n\n{len(changes):,} changed shots, {new_frames:,} new frames to order\n")
+
+# A reel's report has the whole film's entries for its shots, and their changes in either revision.
+for reel in reels[0], reels[-1]:
+    was, now = shots_in[reel], play(reel, None, SPARES)
+    its_shots = [entry for entry in usual["shots"] if entry["shot"] in now]
+    its_changes = [change for change in changes if change["shot"] in was or change["shot"] in now]
+    assert was - now and now - was and any(len(entry["reels"]) > 1 for entry in its_shots)
+    narrowed = json.loads(report("--json", "--since", "r1", "--reel", reel))
+    assert narrowed == {**document, "reel": reel, "shots": its_shots, "changes": its_changes}, reel
