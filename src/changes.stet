@@ -67,6 +67,8 @@ pub spec fn Change.is_right(self, was: ShotReview, now: ShotReview, bare: ShotRe
   opaque
 
   kind_between(was, now) == @kind
+    and @was_reels == was.reels
+    and @reels == now.reels
     and lists_gains(@gained, was, now)
     and lists_gains(@lost, now, was)
     and @was_status == was.status

@@ -5,6 +5,7 @@ import ./cut { Clip, Cut, Name, Nested, Shot, Source }
 import ./frames { Frame, Frames, Span }
 import ./playback {
   SourceFrame, Trail, film_needs, is_trail, is_used, leads_to, plays, reel_needs, reel_overflows,
+  reel_uses,
 }
 import ./timing { Count }
 
@@ -70,6 +71,10 @@ pub spec fn has_frame(needs: [Need], shot: Shot, frame: Int) -> Bool {
   any need in needs { need.shot == shot and need.span.has(frame) }
 }
 
+pub spec fn is_in_reel(needs: [Need], reel: Name, id: Name) -> Bool {
+  any need in needs { need.reel == reel and need.shot.id == id }
+}
+
 pub fn find(film: Cut, spares: Count) -> List<Need> {
   // It finds every frame that the film needs, and no other.
   claim if succeeds {
@@ -90,6 +95,13 @@ pub fn find(film: Cut, spares: Count) -> List<Need> {
     }
   }
 
+  // Each shot is found in just the reels that use it.
+  claim if succeeds {
+    every reel: Name, id: Name {
+      is_in_reel(result, reel, id) == reel_uses(film, reel, spares, id)
+    }
+  }
+
   claim if fails {
     any reel in film.reels { reel_overflows(film, reel, spares) }
   }
@@ -100,6 +112,11 @@ pub fn find(film: Cut, spares: Count) -> List<Need> {
     invariant every shot: Shot, frame: Int {
       has_frame(needs, shot, frame)
         == any done in film.reels[..at] { reel_needs(film, done, spares, shot, frame) }
+    }
+
+    invariant every done: Name, id: Name {
+      is_in_reel(needs, done, id)
+        == (film.reels[..at].has(done) and reel_uses(film, done, spares, id))
     }
 
     needs.append(find_in_reel(film, reel, spares))
@@ -116,10 +133,17 @@ fn find_in_reel(film: Cut, reel: Name, spares: Count) -> List<Need> {
   }
 
   claim if succeeds { misses_nothing(result, film, reel, spares) }
+  claim if succeeds and film.reels.has(reel) {
+    every named: Name, id: Name {
+      is_in_reel(result, named, id) == (named == reel and reel_uses(film, reel, spares, id))
+    }
+  }
+
   claim if fails { reel_overflows(film, reel, spares) }
 
   uses = uses_in(film, reel, spares)
   needs = with_spares(uses, reel, spares)
+  prove every need in needs { has_frame(needs, need.shot, need.span.first) }
 
   // The spares of a use's own reach include those of any shorter one.
   prove every used: SourceFrame, shot: Shot, frame: Int {
@@ -159,6 +183,10 @@ fn with_spares(uses: [Use], reel: Name, spares: Count) -> List<Need> {
         is_needed(result, shot, frame, spares)
       }
     }
+  }
+
+  claim if succeeds {
+    every need in result { need.reel == reel }
   }
 
   claim if fails {

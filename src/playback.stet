@@ -72,6 +72,15 @@ pub spec fn film_needs(film: Cut, spares: Int, shot: Shot, frame: Int) -> Bool {
   any reel in film.reels { reel_needs(film, reel, spares, shot, frame) }
 }
 
+// Whether it's one of the film's reels, and needs any frame of the shot with this id.
+pub spec fn reel_uses(film: Cut, reel: Name, spares: Int, id: Name) -> Bool {
+  opaque
+
+  film.reels.has(reel) and any shot: Shot, frame: Int {
+    shot.id == id and reel_needs(film, reel, spares, shot, frame)
+  }
+}
+
 // Whether this frame's spares can't be counted, or numbered, in 32 bits.
 pub spec fn SourceFrame.overflows(self, spares: Int) -> Bool {
   not is_frame_number(@reach)

@@ -186,6 +186,15 @@ pub fn of_film(film: Cut, work_by_shot: Map<Name, ShotWork>, spares: Count) -> L
     }
   }
 
+  // Each lists just the reels that use its shot.
+  claim if succeeds {
+    every review in result {
+      every reel: Name {
+        review.reels.has(reel) == playback.reel_uses(film, reel, spares, review.shot)
+      }
+    }
+  }
+
   claim if fails {
     any reel in film.reels { playback.reel_overflows(film, reel, spares) }
   }
@@ -262,6 +271,12 @@ fn of_shots(all_needs: [Need], work_by_shot: Map<Name, ShotWork>) -> List<ShotRe
     )
   }
 
+  claim every review in result {
+    every reel: Name {
+      review.reels.has(reel) == needs.is_in_reel(all_needs, reel, review.shot)
+    }
+  }
+
   claim every review in result { is_safe_for(review, all_needs) }
   claim every review in result { has_no_empty_plate(review.needed) }
   claim every review in result { (review.status is :ready) == (review.usable.size > 0) }
@@ -299,6 +314,10 @@ fn of_shot(shot: Name, shot_needs: [Need], shot_work: ShotWork) -> ShotReview {
   claim result.shot == shot and is_safe_for(result, shot_needs)
   claim result.is_right(shot_needs, shot_work.versions, shot_work.jobs)
   claim has_no_empty_plate(result.needed)
+  claim every reel: Text {
+    result.reels.has(reel) == any need in shot_needs { need.reel == reel }
+  }
+
   claim (result.status is :ready) == (result.usable.size > 0)
 
   var plan: Plan? = none, resume = List<Job>()
