@@ -70,6 +70,20 @@ spec fn is_review(shots: [ShotReview], film: Str, revision: Str, spares: Int) ->
 }
 
 fn requested_report(edit_api: web.Client, vendor_api: web.Client, options: Options) -> Report {
+  // It's the whole film's report, narrowed if a reel was asked for, and otherwise left alone.
+  claim if succeeds {
+    any make_report(_, _, asked) returned whole {
+      asked == options
+        and if options.reel is some(reel) {
+          any one_reel.narrow(from, to) returned narrowed {
+            from == whole and to == reel and result == narrowed
+          }
+        } else {
+          result == whole and result.reel is none
+        }
+    }
+  }
+
   whole = make_report(edit_api, vendor_api, options)
   if options.reel is some(reel) { one_reel.narrow(whole, reel) } else { whole }
 }

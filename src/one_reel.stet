@@ -9,7 +9,13 @@ pub NoSuchReel is Shown {
   fn text(self) -> LogLine { "revision {@revision} has no reel called {@reel}" }
 }
 
-pub fn narrow(take whole: Report, reel: Name) -> Report {
+pub fn narrow(whole: Report, reel: Name) -> Report {
+  claim succeeds == whole.reels.has(reel)
+  claim if succeeds {
+    result == Report { ..whole, reel, shots: result.shots, since: result.since }
+      and result.since?.revision == whole.since?.revision
+  }
+
   if not whole.reels.has(reel) { fail NoSuchReel { reel, revision: whole.revision } }
 
   shots = whole.shots.filter(shot => shot.reels.has(reel))
