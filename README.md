@@ -36,7 +36,7 @@ To update in the edit
 Set `EDIT_URL`, `EDIT_TOKEN`, `VENDOR_URL` and `VENDOR_TOKEN`. Each token is sent to its own server
 as a bearer token, so a URL has to be https unless it's on the same machine.
 
-    tmp/main FILM [--revision ID] [--since ID] [--spares N] [--json]
+    tmp/main FILM [--revision ID] [--since ID] [--reel ID] [--spares N] [--json]
 
 The default is the latest revision, with 8 spare frames at each end. It exits with 0 after a report,
 whatever that found, with 1 if anything couldn't be read or used, and with 2 for a wrong option or
@@ -106,6 +106,32 @@ has `shot`, `change`, `was_reels`, `reels`, `gained`, `lost`, `was_status`, `sta
 `new_order`, `new_pause_jobs` and `new_resume_jobs`. `gained` and `lost` are shaped like a shot's
 `needed`, and `new_order` like its `order`. `plays_with` is a number or null.
 
+## One reel
+`--reel ID` lists only the shots that the reel uses, however they're nested, with their orders and jobs:
+
+    python3 demo/servers.py tmp/main tide --reel reel2
+
+```text
+tide, revision r42: reel2 only, 8 spare frames at each end
+1 outdated
+
+Shots
+  Shot  Status    Usable  Reels  Needed
+  gull  outdated  -       reel2  1001..1026 of B007
+
+To order
+  Shot  Plate  As           Count  Frames
+  gull  B007   new version  26     1001..1026
+```
+
+Every reel is still read, and **a shot that's in several reels is judged on all of them,** just as in
+the whole film's report. So its needed frames, status and order take in the other reels under "Reels",
+and a job that one of those needs is never listed to pause.
+
+With `--since`, the changes and their totals are for the shots that the reel uses in either revision.
+The other revision needn't have that reel. If the one being checked doesn't, the run exits with 1.
+With `--json`, the document gains `reel`, the id, and its `reels` still lists all of the revision's.
+
 ## The servers
 Both answer GET requests with JSON. demo/tide.json has a sample of each record.
 
@@ -164,7 +190,8 @@ These hold for any answers that the servers give. Each is about a run that ends 
 - If a shot plays on, at either end, for as many frames of the film as there are spares, it shows
   only needed frames, until it leaves its `plate_frames`.
 - Every shot that's needed or that the vendor has a version or a job for is reviewed once, and no
-  other is. The review fails only if some spares don't fit in 32 bits.
+  other is. It lists just the reels that need a frame of it. The review fails only if some spares
+  don't fit in 32 bits.
 - A shot is ready exactly when one approved version, from the right plate, has every needed frame,
   and the usable versions are exactly those. Every other status is as in the table above.
 - Every needed shot that's cut from one plate gets an order, which may be empty. It's exactly the
@@ -190,9 +217,16 @@ These hold for any answers that the servers give. Each is about a run that ends 
   reverse. So what it needed, less what it lost, plus what it gained, is what it needs now. A shot
   that isn't listed needs just what it did.
 - Each shot that changed is listed once, and no other is. Its change and its costs are as in the
-  tables above. Finding the reels that it's in, which decide whether it moved, is only tested.
+  tables above.
 - Every frame to order is either in a new order or would have been ordered before, and never both.
   A moved shot has no new order, and no job that's newly to pause or resume.
+
+**One reel** (src/one_reel.stet, src/narrowing.stet and src/main.stet)
+- A reel's report has every shot that the reel uses, once, and no other. Each is just as in the whole
+  film's report. It lists every frame that this reel or any other needs, and pauses work on none.
+- Its changes are exactly the whole film's changes to shots that the reel uses in either revision.
+- Once the whole film's report is made, the reel is refused exactly when the revision doesn't list it.
+  Without `--reel`, that report is left as it is.
 
 ## What's checked on every run
 That answers have the right shape and ranges, that no clip has an unknown field or shows a frame
@@ -205,9 +239,10 @@ twice, and that a list's pages keep bringing new items.
 - That good answers are accepted, and that a run ends, and soon. It won't if a server invents new
   records forever, and it's slow if the nesting makes millions of separate stretches of frames.
 - Which version to extend when several could be, and that an exact repeat in a list counts once.
-- Which reels a shot is in, which version to update to, and the order of the rows.
+- Which version to update to, and the order of the rows.
 - The command line, the messages, and the text and JSON that are printed, with their totals. The
-  proofs stop at the review and the changes.
+  proofs stop at the review, the changes and which of them a reel's report keeps.
 
-test/feature.py compares the built program with a plain model on a film of 5,000 shots, and on a
-recut of it. Each run takes the program under a second, apart from waiting for the servers.
+test/feature.py compares the built program with a plain model on a film of 5,000 shots, on a recut
+of it, and on two of its reels. Each run takes the program under a second, apart from waiting for the
+servers.

@@ -12,6 +12,10 @@ python3 "$servers" "$PROGRAM" tide --since r41 > report.txt
 grep -q 'wave   ready          too short  v1          1001..1008, 1061..1072  -      -$' report.txt
 grep -qx '4 changed shots, 46 new frames to order' report.txt
 
+python3 "$servers" "$PROGRAM" tide --reel reel2 > report.txt
+grep -qx 'tide, revision r42: reel2 only, 8 spare frames at each end' report.txt
+grep -qx '1 outdated' report.txt
+
 status=0
 python3 "$servers" "$PROGRAM" tide --revision r1 > report.txt 2> errors.txt || status=$?
 test "$status" = 1
