@@ -168,7 +168,8 @@ Both answer GET requests with JSON. demo/tide.json has a sample of each record.
   extension of one that's since been rejected.
 
 ## What's proved
-These hold for any answers that the servers give. Each is about a run that ends without a panic.
+These hold for any answers that the servers give, in a run that doesn't crash. "What's only tested",
+below, says where they stop.
 
 **Reading** (src/editorial.stet, src/vendor.stet, src/work.stet, src/main.stet)
 - The cut has just the reels that the revision lists, and every sequence that's nested in them. Each
@@ -179,7 +180,7 @@ These hold for any answers that the servers give. Each is about a run that ends 
   plate and frames, and is approved exactly when it has an approval later than all of its rejections.
 - No report is printed until all of that has been read. The review is of that cut and those lists,
   with the spares that were asked for.
-- With `--since`, nothing is printed until both revisions have been read. The changes are between
+- With `--since`, no report is printed until both revisions have been read. The changes are between
   those two, with the same spares and one reading of the vendor's lists.
 
 **The review** (src/review.stet and src/spares.stet, with "needed" defined in src/playback.stet)
@@ -202,15 +203,17 @@ These hold for any answers that the servers give. Each is about a run that ends 
   exactly when it has a needed frame that's in neither the version to extend nor an active job.
   With mixed plates, none is resumed.
 - A version that's cut in is listed to update exactly when its shot is ready, and it's older than a
-  usable version, rejected, outdated, or approved but short of a needed frame. So if a ready shot has
-  nothing to update, every approved version of it that the film shows is usable.
+  usable version, rejected, outdated, or approved but short of a needed frame. That this rule is
+  given the versions that are really cut in is only tested.
+- If a ready shot has nothing to update, every approved version of it that the film shows is usable.
 
 **Moving shots** (src/moving.stet)
-- Moving shots or whole sequences anywhere among the reels changes no order. That's stated for films
-  in which no reel is nested in another.
-- In any film, nor does moving them within, into or out of nested sequences, if each moved clip is
-  wholly in view before and after, and the speeds around it scale the spares alike, everywhere that
-  it's seen. A move from normal speed into a slowed sequence isn't one of those, and is only tested.
+- If no reel is nested in another, moving shots or whole sequences among the reels changes no order.
+- In any film, moving a clip within, into or out of a nested sequence changes no order, on two
+  conditions. All of the clip is in view, before and after. And wherever it's seen, the sequences
+  around it stretch the spares by as much as before.
+- Moving a normal-speed shot into a slowed sequence doesn't meet the second condition. That it changes
+  no order is only tested. A sped-up shot can need fewer spares there, so its order can change.
 
 **Changes** (src/changes.stet and src/reconciling.stet)
 - A shot gains exactly the frames that are needed now and weren't before, and loses exactly the
@@ -223,10 +226,11 @@ These hold for any answers that the servers give. Each is about a run that ends 
 
 **One reel** (src/one_reel.stet, src/narrowing.stet and src/main.stet)
 - A reel's report has every shot that the reel uses, once, and no other. Each is just as in the whole
-  film's report. It lists every frame that this reel or any other needs, and pauses work on none.
+  film's report. So it lists every frame that any reel needs of that shot, and never says to pause
+  work on one of them.
 - Its changes are exactly the whole film's changes to shots that the reel uses in either revision.
-- Once the whole film's report is made, the reel is refused exactly when the revision doesn't list it.
-  Without `--reel`, that report is left as it is.
+- If nothing else fails the run, `--reel` is refused exactly when the revision doesn't list that reel.
+- Without `--reel`, the whole film's report is left as it is.
 
 ## What's checked on every run
 That answers have the right shape and ranges, that no clip has an unknown field or shows a frame
