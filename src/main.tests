@@ -405,10 +405,11 @@ test "unknown fields outside clips are ignored, from both servers" {
     start_film([clip(shot("a"), 0, 24, 1009)])
     deliver_approved(1, 1001, 1040)
     Peers.jobs = [taken("j1", "a", 1001, 1040, :closed)]
+    note = each(`"x"`, `"x\udce9"`)
 
     // Every object outside the clip starts with one of these.
     for name in [`"id"`, `"items"`, `"shot"`, `"first"`] {
-      Peers.rewrites.push((`{` + name, `{"note":"x",` + name))
+      Peers.rewrites.push((`{` + name, `{"note":` + note + "," + name))
     }
 
     expect findings() == ["Shots: a ready v1 reel1 1001..1040 of A"]
@@ -1068,5 +1069,39 @@ test "a shot that reels share is listed as changed, even if the change is in the
 test "a fault in the other revision is reported ahead of an unknown reel" {
   with_servers(() => {
     expect complaint("tide --reel reel9 --since r1") == complaint("tide --since r1")
+  })
+}
+
+// ## Names
+
+// The clip and its approved version have these plates, as they're written between JSON's quotes.
+fn start_with_plates(in_edit: Str, at_vendor: Str) {
+  start_film([clip(shot("a", "B"), 0, 24, 1009)])
+  deliver_approved(1, 1001, 1040)
+  Peers.rewrites = [(`"B"`, "\"{in_edit}\""), (`"A"`, "\"{at_vendor}\"")]
+}
+
+test "a plate with a damaged name stops the run" {
+  with_servers(() => {
+    (in_edit, at_vendor) = each((`pr\udce9`, `pr\udce8`), (`pr\ufffd`, `pr\ufffd`))
+    start_with_plates(in_edit, at_vendor)
+    expect complaint().contains("the name is damaged")
+  })
+}
+
+test "plates that differ only in an accent are two plates" {
+  with_servers(() => {
+    start_with_plates("pré", "prè")
+    expect findings() == [
+      "Shots: a outdated - reel1 1001..1040 of pré",
+      "To order: a pré new version 40 1001..1040",
+    ]
+  })
+}
+
+test "a whole surrogate pair isn't damage" {
+  with_servers(() => {
+    start_with_plates(`pr\ud83c\udfac`, each(`pr\ud83c\udfac`, "pr\u{1f3ac}"))
+    expect findings() == ["Shots: a ready v1 reel1 1001..1040 of pr\u{1f3ac}"]
   })
 }
