@@ -1105,3 +1105,79 @@ test "a whole surrogate pair isn't damage" {
     expect findings() == ["Shots: a ready v1 reel1 1001..1040 of pr\u{1f3ac}"]
   })
 }
+
+// A UTF-16 code unit.
+table Unit    | escape: Str {
+  letter      | `\u0070`
+  high        | `\ud83c`
+  low         | `\udce8`
+  other_low   | `\udce9`
+  replacement | `\ufffd`
+}
+
+type Units = List<Unit> where 1 <= it.size <= 3
+
+fn escaped(units: Units) -> Text { units.map(unit => unit.escape).join("") }
+
+fn is_intact(units: [Unit]) -> Bool {
+  match units {
+    [] => true
+    [:letter, ..] => is_intact(units[1..])
+    [:high, :low | :other_low, ..] => is_intact(units[2..])
+    else => false
+  }
+}
+
+test "two names match only if they're the same, and are refused only if one is damaged" (
+  in_edit: Units,
+  other: Units?,
+) {
+  with_servers(() => {
+    at_vendor = other else in_edit
+    start_with_plates(escaped(in_edit), escaped(at_vendor))
+    if is_intact(in_edit) and is_intact(at_vendor) {
+      status = if in_edit == at_vendor { "ready" } else { "outdated" }
+      expect findings()[0].starts_with("Shots: a {status} ")
+    } else {
+      expect complaint().contains("the name is damaged")
+    }
+  })
+}
+
+test "wherever a server sends a damaged name, the run stops and says where" {
+  with_servers(() => {
+    (before_damage, place) = each(
+      (`{"id":"r7`, "revision latest of tide"),
+      (`"reels":["`, "revision latest of tide"),
+      (`{"id":"reel2`, "sequence reel2"),
+      (`"reel2","revision":"`, "sequence reel2"),
+      (`"sequence","id":"`, "sequence reel1"),
+      (`"id":"whale`, "sequence storm"),
+      (`"id":"dock","plate":"`, "sequence reel1"),
+      (`"id":"j5`, "the vendor's jobs"),
+      (`"j1","shot":"`, "the vendor's jobs"),
+      (`"shot":"reef","plate":"`, "the vendor's jobs"),
+      (`{"shot":"mast`, "the vendor's deliveries"),
+      (`"version":2,"plate":"`, "the vendor's deliveries"),
+      (`"id":6,"shot":"`, "the vendor's approvals"),
+    )
+    Peers.rewrites = [
+      (before_damage, before_damage + each(`\udce9`, `\ud83c`, `\ufffd`, "\u{fffd}")),
+    ]
+    message = complaint()
+    expect message.starts_with("cutcheck: can't read {place}: ")
+    expect message.contains("the name is damaged")
+  })
+}
+
+test "a name on the command line is looked for, even if it has U+FFFD" {
+  with_servers(() => {
+    (command, reason) = each(
+      ("tide", "404"),
+      ("tide --revision r", "404"),
+      ("tide --since r", "404"),
+      ("tide --reel r", "has no reel called"),
+    )
+    expect complaint("{command}\u{fffd}").contains(reason)
+  })
+}

@@ -34,6 +34,10 @@ test "every page is read, even after an empty one, and the jobs come first" {
     == ["jobs", "deliveries", "deliveries?cursor=a%26b%3Dc", "approvals", "approvals?cursor=2"]
 }
 
+test "a cursor isn't a name, so it may have U+FFFD" {
+  expect refusal([page("", `"\ufffd"`), page(""), page(""), page("")]) == "no failure"
+}
+
 test "pages that never end are refused" {
   expect refusal([page("", `"a"`), page("", `"b"`), page("", `"a"`)])
     == "can't read the vendor's jobs: the pages go round in a circle"
