@@ -27,10 +27,11 @@
     needs of it.
 14. No row of that report is about any other shot, apart from a change to one that the reel used in
     the other revision.
+15. Two different names are never taken as one.
 
 ## Other rules
 README.md gives the servers' API, what each status and each change means, what a change costs, and
-three more rules under "Limits".
+more rules under "Limits".
 
 - A shot gets enough spares to lengthen it by that many frames *of the film*, so 8 spares at double
   speed are 16 source frames. A slowed or frozen shot still gets 8.

@@ -166,6 +166,10 @@ Both answer GET requests with JSON. demo/tide.json has a sample of each record.
   paused even if lengthening that part by the spares would bring it into view.
 - An open job's frames count toward whichever version is being ordered, even if the job began as an
   extension of one that's since been rejected.
+- A damaged name fails the run, since it can't be told from another. That's a shot, plate, job,
+  sequence or revision that either server names with half a surrogate pair, such as `"pr\udce9"`, or
+  with U+FFFD. The message says which revision, sequence or vendor's list has it. Fields that are
+  ignored may hold anything.
 
 ## What's proved
 These hold for any answers that the servers give, in a run that doesn't crash. "What's only tested",
@@ -233,9 +237,9 @@ below, says where they stop.
 - Without `--reel`, the whole film's report is left as it is.
 
 ## What's checked on every run
-That answers have the right shape and ranges, that no clip has an unknown field or shows a frame
-outside its `plate_frames`, that no sequence is nested in itself, that no page's cursor comes up
-twice, and that a list's pages keep bringing new items.
+That answers have the right shape and ranges, that no name in them is damaged, that no clip has an
+unknown field or shows a frame outside its `plate_frames`, that no sequence is nested in itself, that
+no page's cursor comes up twice, and that a list's pages keep bringing new items.
 
 ## What's only tested
 - The calls themselves: their paths, tokens, cursors, retries and time limit, and reading their JSON,

@@ -4,7 +4,14 @@ import json { Json }
 import ./frames { Span }
 import ./timing { Timing }
 
-pub type Name = Text where not it.is_empty(), "can't be empty"
+// JSON is read with U+FFFD for any half of a surrogate pair, so two names that have it could look
+// alike and not be.
+pub type Name = Text
+  where not it.is_empty(), "can't be empty",
+    not it.contains("\u{fffd}"), "the name is damaged (it has half a surrogate pair or U+FFFD)"
+
+pub type NonEmptyText = Text where not it.is_empty(), "can't be empty"
+
 pub type VersionNumber = Int where it >= 0
 
 // An effects shot. Its frames are numbered as in its plate, which is the camera take that the

@@ -9,7 +9,7 @@ import ./cut { Clip, Cut, Name }
 const max_calls_at_once = 8
 
 data Revision is Json { id: Name, reels: List<Name> }
-data Sequence is Json { id: Text, revision: Text, clips: RawJson }
+data Sequence is Json { id: Name, revision: Name, clips: RawJson }
 
 spec fn was_read(revision: Str, id: Str, clips: [Clip]) -> Bool {
   any web.Client.get_json<Sequence>(_, _) returned sequence {

@@ -4,8 +4,8 @@ fn revision_reply(reels: Str) -> web.SendResult {
   web.reply(200, `{"id":"r7","reels":` + reels + "}")
 }
 
-fn sequence_reply(id: Str, clips: [Clip], revision: Str = "r7") -> web.SendResult {
-  web.reply(200, json.encode(Sequence { id, revision, clips: json.encode_raw(clips) }))
+fn sequence_reply(id: Str, clips: [Clip], revision: Name = "r7") -> web.SendResult {
+  web.reply(200, json.encode(Sequence { id: Name(id), revision, clips: json.encode_raw(clips) }))
 }
 
 fn fetch_from(edit http: web.FakeHttp, wanted: Str = "latest") -> Cut {

@@ -9,14 +9,17 @@ pub NoSuchReel is Shown {
   fn text(self) -> LogLine { "revision {@revision} has no reel called {@reel}" }
 }
 
-pub fn narrow(whole: Report, reel: Name) -> Report {
-  claim succeeds == whole.reels.has(reel)
+pub fn narrow(whole: Report, wanted: Text) -> Report {
+  claim succeeds == any listed in whole.reels { listed == wanted }
   claim if succeeds {
-    result == Report { ..whole, reel, shots: result.shots, since: result.since }
+    result == Report { ..whole, reel: result.reel, shots: result.shots, since: result.since }
+      and result.reel is some(named)
+      and named == wanted
       and result.since?.revision == whole.since?.revision
   }
 
-  if not whole.reels.has(reel) { fail NoSuchReel { reel, revision: whole.revision } }
+  reel = whole.reels.first_where(listed => listed == wanted)
+    else fail NoSuchReel { reel: wanted, revision: whole.revision }
 
   shots = whole.shots.filter(shot => shot.reels.has(reel))
   since = whole.since.map(all => Comparison {

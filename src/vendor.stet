@@ -2,7 +2,7 @@
 import error
 import json { Json }
 import web
-import ./cut { Name }
+import ./cut { Name, NonEmptyText }
 import ./work { Approval, Delivery, Job, ShotWork }
 
 // A server may send a few pages that are empty or that overlap. This many in a row means that it's
@@ -10,7 +10,7 @@ import ./work { Approval, Delivery, Job, ShotWork }
 const max_idle_pages = 1000
 
 // `next` is null on the last page. If it's left out, the list may have been cut short.
-data Page<T> { items: List<T>, next: Name?? }
+data Page<T> { items: List<T>, next: NonEmptyText?? }
 Page<T: Json> is Json
 
 pub fn fetch_work(api: web.Client, film: Str) -> Map<Name, ShotWork> {
@@ -68,7 +68,7 @@ fn fetch_list<T: Json + Owned + Key + Copy>(api: web.Client, film: Str, list: St
 fn fetch_pages<T: Json + Owned + Key + Copy>(api: web.Client, film: Str, list: Str) -> List<T> {
   claim if succeeds { is_whole_list(result) }
 
-  var items = Set<T>(), followed = Set<Name>(), idle_pages = 0
+  var items = Set<T>(), followed = Set<NonEmptyText>(), idle_pages = 0
   var page = api.get_json<Page<T>>("/films/{film}/{list}")
   loop {
     invariant every item: T {
