@@ -1181,3 +1181,15 @@ test "a name on the command line is looked for, even if it has U+FFFD" {
     expect complaint("{command}\u{fffd}").contains(reason)
   })
 }
+
+test "a sequence, revision or film that's called .. is refused in plain words" {
+  with_servers(() => {
+    start_film([clip(nested(".."), 0, 24, 0)])
+    expect complaint() == "cutcheck: the name .. can't be used for a sequence\n"
+
+    Peers.latest = ".."
+    expect complaint(each("tide", "tide --revision .."))
+      == "cutcheck: the name .. can't be used for a revision\n"
+    expect complaint("..") == "cutcheck: the name .. can't be used for a film\n"
+  })
+}
