@@ -154,3 +154,21 @@ test "a misspelled field is named, even if the clip can't do without it" {
 test "a clip's whole numbers may have a point, as Python writes them" {
   expect refusal_of_clips([full_clips[0].replace(":1", ":1.0")]) == "no failure"
 }
+
+const odd_pieces: List<Text> = [".", "..", "/", "\\", ";", "?", "%2e", "%00", "\n", " ", "~~", "a"]
+
+type OddPiece = Int where 0 <= it < odd_pieces.size
+type OddPieces = List<OddPiece> where 1 <= it.size <= 4
+
+test "a name is refused in plain words exactly when it can't be sent" (pieces: OddPieces) {
+  name = pieces.map(at => odd_pieces[at]).join("")
+  var http = web.FakeHttp {}
+  with Http = edit http { _ = web.send("https://edit.example/sequences/{name}") }
+
+  message = refusal([revision_reply("[{json.quote(name)}]"), sequence_reply(name, [])])
+  if http.sent.is_empty() {
+    expect message.starts_with("the name ") and message.ends_with(" can't be used for a sequence")
+  } else {
+    expect message == "no failure"
+  }
+}
