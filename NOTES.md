@@ -63,7 +63,8 @@ more rules under "Limits".
 - The run also fails if one of the vendor's lists repeats a cursor, or goes on after 1,000 pages in a
   row with no new item.
 - Names are compared exactly. The run fails if a film, revision or sequence is named `.` or `..`, or
-  has one of those as a part between slashes.
+  has one of those as a part between slashes, however it's escaped, or has a NUL. The message says
+  that the name can't be used.
 - The numbers of the frames that are shown, skipped or needed have to fit in 32 signed bits. So does
   the count of spares at each level of nesting, even if `plate_frames` would cut them short.
 - One response has to fit in 16 MB, which is about 80,000 clips.

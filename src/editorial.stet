@@ -3,6 +3,7 @@ import error
 import json { Json, RawJson }
 import tasks
 import web
+import ./calls
 import ./clips_json
 import ./cut { Clip, Cut, Name }
 
@@ -41,6 +42,7 @@ pub fn fetch_cut(api: web.Client, film: Str, wanted: Str) -> Cut {
     every id, clips in result.sequences { was_read(result.revision, id, clips) }
   }
 
+  calls.check_path_name(wanted, "revision")
   revision = api.get_json<Revision>("/films/{film}/revisions/{wanted}") catch e {
     fail error.other("can't read revision {wanted} of {film}: {e}")
   }
@@ -49,6 +51,8 @@ pub fn fetch_cut(api: web.Client, film: Str, wanted: Str) -> Cut {
   if wanted != "latest" and revision.id != wanted {
     fail error.other("asked for revision {wanted}, and got {revision.id}")
   }
+
+  calls.check_path_name(revision.id, "revision")
 
   reels = Set.of(revision.reels).keys()
   var sequences = Map<Text, List<Clip>>(), unread: List<Text> = reels.map(reel => Text(reel))
@@ -74,6 +78,7 @@ pub fn fetch_cut(api: web.Client, film: Str, wanted: Str) -> Cut {
 fn fetch_clips(api: web.Client, film: Str, revision: Str, id: Str) -> List<Clip> {
   claim if succeeds { was_read(revision, id, result) }
 
+  calls.check_path_name(id, "sequence")
   sequence = api.get_json<Sequence>("/films/{film}/revisions/{revision}/sequences/{id}") catch e {
     fail error.other("can't read sequence {id}: {e}")
   }

@@ -7,6 +7,7 @@ import error
 import io
 import tasks
 import web
+import ./calls
 import ./changes
 import ./cut { Cut, Name, NonEmptyText }
 import ./editorial
@@ -157,6 +158,7 @@ fn check_film(
     }
   }
 
+  calls.check_path_name(options.film, "film")
   (film, work) = tasks.all(
     () => editorial.fetch_cut(edit_api, options.film, options.revision),
     () => vendor.fetch_work(vendor_api, options.film),
