@@ -23,6 +23,7 @@ shared type Servers {
   reels: Map<Text, List<Text>> = Map(),  // of each revision that doesn't have just reel1 and reel2
   asked: List<Text> = [],  // each call's path after the film, and its cursor
   hiccups: List<Int> = [],  // statuses for the next calls
+  refusals: Map<Text, List<FakeResponse>> = Map(),  // the first answers, by the path's last part
   calls_until_delivery: Int? = none,  // how many calls the vendor answers before it delivers j1
   rewrites: List<(Text, Text)> = [],  // what to replace in each answer, and with what
 }
@@ -35,6 +36,10 @@ Servers is Peers {
 
     @asked.push("{request.route[3..].join("/")} {request.query.get("cursor") else ""}".trim())
     if @hiccups.pop() is some(status) { return FakeResponse { status } }
+    if edit @refusals.get(request.route[request.route.size - 1]) is some(left) and left.size > 0 {
+      return left.remove(0)
+    }
+
     if request.peer == "vendor" and @calls_until_delivery is some(calls) {
       @calls_until_delivery = calls - 1
       if calls == 0 {
@@ -1191,5 +1196,32 @@ test "a sequence, revision or film that's called .. is refused in plain words" {
     expect complaint(each("tide", "tide --revision .."))
       == "cutcheck: the name .. can't be used for a revision\n"
     expect complaint("..") == "cutcheck: the name .. can't be used for a film\n"
+  })
+}
+
+// ## Flaky and busy servers
+
+// reel1 nests n0, n1 and so on, which each have their own shot.
+fn start_nesting(count: Size) {
+  start_film(List.filled_by(count, n => clip(nested("n{n}"), 0, 24, 0)))
+  for n in 0..count { Peers.sequences["n{n}"] = [clip(shot("s{n}"), 0, 24, 1009)] }
+}
+
+fn times_asked(name: Str) -> Int { Peers.asked.count(path => "/{path}".ends_with("/{name}")) }
+
+test "600 sequences that each fail once are all tried again" {
+  with_servers(() => {
+    start_nesting(600)
+    for n in 0..600 { Peers.refusals["n{n}"] = [FakeResponse { status: 503 }] }
+    run = run_command("tide")
+    expect run.stderr == "" and run.exit_code == 0 and run.stdout.lines()[1] == "600 not delivered"
+    for n in 0..600 { expect times_asked("n{n}") == 2 }
+  })
+}
+
+test "a reel that always fails is asked for four times" {
+  with_servers(() => {
+    Peers.refusals["reel1"] = List.filled(9, FakeResponse { status: 503 })
+    expect complaint().contains("503") and times_asked("reel1") == 4
   })
 }
