@@ -23,7 +23,7 @@ shared type Servers {
   reels: Map<Text, List<Text>> = Map(),  // of each revision that doesn't have just reel1 and reel2
   asked: List<Text> = [],  // each call's path after the film, and its cursor
   hiccups: List<Int> = [],  // statuses for the next calls
-  refusals: Map<Text, List<FakeResponse>> = Map(),  // the first answers, by the path's last part
+  refusals: Map<Text, List<FakeResponse>> = Map(),  // a call's first answers, by `last_part`
   calls_until_delivery: Int? = none,  // how many calls the vendor answers before it delivers j1
   rewrites: List<(Text, Text)> = [],  // what to replace in each answer, and with what
 }
@@ -34,11 +34,10 @@ Servers is Peers {
     expect request.route[0] == "GET"
     expect request.header("authorization") == "Bearer {request.peer}-placeholder"
 
-    @asked.push("{request.route[3..].join("/")} {request.query.get("cursor") else ""}".trim())
+    call = "{request.route[3..].join("/")} {request.query.get("cursor") else ""}".trim()
+    @asked.push(call)
     if @hiccups.pop() is some(status) { return FakeResponse { status } }
-    if edit @refusals.get(request.route[request.route.size - 1]) is some(left) and left.size > 0 {
-      return left.remove(0)
-    }
+    if edit @refusals.get(last_part(call)) is some(left) and left.size > 0 { return left.remove(0) }
 
     if request.peer == "vendor" and @calls_until_delivery is some(calls) {
       @calls_until_delivery = calls - 1
@@ -53,6 +52,8 @@ Servers is Peers {
     response
   }
 }
+
+fn last_part(call: Str) -> Str { call.cut_last('/').1 else call }
 
 fn Servers.answer(self, request: PeerRequest) -> FakeResponse {
   if request.route.size < 4 or request.route[2] != "tide" { return FakeResponse { status: 404 } }
@@ -1207,7 +1208,7 @@ fn start_nesting(count: Size) {
   for n in 0..count { Peers.sequences["n{n}"] = [clip(shot("s{n}"), 0, 24, 1009)] }
 }
 
-fn times_asked(name: Str) -> Int { Peers.asked.count(path => "/{path}".ends_with("/{name}")) }
+fn times_asked(name: Str) -> Int { Peers.asked.count(call => last_part(call) == name) }
 
 test "600 sequences that each fail once are all tried again" {
   with_servers(() => {
@@ -1223,5 +1224,22 @@ test "a reel that always fails is asked for four times" {
   with_servers(() => {
     Peers.refusals["reel1"] = List.filled(9, FakeResponse { status: 503 })
     expect complaint().contains("503") and times_asked("reel1") == 4
+  })
+}
+
+// A status of 0 drops the connection.
+test "every call to either server gets its fourth try, however long all the others have failed" {
+  with_servers(() => {
+    start_nesting(120)
+    Peers.jobs = List.filled_by(120, n => taken(Name("j{n}"), Name("s{n}"), 1001, 1020))
+    whole = run_command("tide").stdout
+    every_call = Peers.asked.map(call => Text(last_part(call)))
+    Peers.asked = []
+
+    failure = FakeResponse { status: each(0, 429, 500, 502, 503, 504) }
+    for call in every_call { Peers.refusals[call] = List.filled(3, failure) }
+    run = run_command("tide")
+    expect run.exit_code == 0 and run.stdout == whole
+    for call in every_call { expect times_asked(call) == 4 }
   })
 }
