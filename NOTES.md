@@ -28,6 +28,7 @@
 14. No row of that report is about any other shot, apart from a change to one that the reel used in
     the other revision.
 15. Two different names are never taken as one.
+16. A call never loses a try because other calls failed.
 
 ## Other rules
 README.md gives the servers' API, what each status and each change means, what a change costs, and

@@ -46,9 +46,10 @@ fn connect() -> (web.Client, web.Client) {
   (patient(edit_api), patient(vendor_api))
 }
 
-// Every call only reads, so any of them can be tried again.
+// Every call only reads, so any of them can be tried again. A budget would let some calls use up
+// the tries of others.
 fn patient(api: web.Client) -> web.Client {
-  retry = web.Retry { statuses: [429, 500, 502, 503, 504], first_delay: 500ms }
+  retry = web.Retry { statuses: [429, 500, 502, 503, 504], first_delay: 500ms, budget: false }
   web.Client { ..api, timeout: 30s, retry }
 }
 
