@@ -24,6 +24,7 @@ shared type Servers {
   asked: List<Text> = [],  // each call's path after the film, and its cursor
   hiccups: List<Int> = [],  // statuses for the next calls
   refusals: Map<Text, List<FakeResponse>> = Map(),  // a call's first answers, by `last_part`
+  next_turn: MonotonicTime? = none,  // set if the edit server allows only one call a second
   calls_until_delivery: Int? = none,  // how many calls the vendor answers before it delivers j1
   rewrites: List<(Text, Text)> = [],  // what to replace in each answer, and with what
 }
@@ -38,6 +39,11 @@ Servers is Peers {
     @asked.push(call)
     if @hiccups.pop() is some(status) { return FakeResponse { status } }
     if edit @refusals.get(last_part(call)) is some(left) and left.size > 0 { return left.remove(0) }
+
+    if request.peer == "edit" and @next_turn is some(turn) {
+      if Clock.monotonic() < turn { return busy_for(1) }
+      @next_turn = Clock.monotonic() + 1s
+    }
 
     if request.peer == "vendor" and @calls_until_delivery is some(calls) {
       @calls_until_delivery = calls - 1
@@ -54,6 +60,10 @@ Servers is Peers {
 }
 
 fn last_part(call: Str) -> Str { call.cut_last('/').1 else call }
+
+fn busy_for(seconds: Int) -> FakeResponse {
+  FakeResponse { status: 429, headers: [("Retry-After", "{seconds}")] }
+}
 
 fn Servers.answer(self, request: PeerRequest) -> FakeResponse {
   if request.route.size < 4 or request.route[2] != "tide" { return FakeResponse { status: 404 } }
@@ -1241,5 +1251,41 @@ test "every call to either server gets its fourth try, however long all the othe
     run = run_command("tide")
     expect run.exit_code == 0 and run.stdout == whole
     for call in every_call { expect times_asked(call) == 4 }
+  })
+}
+
+test "a 429 that asks for a wait doesn't use up a try" {
+  with_servers(() => {
+    start_film([clip(shot("a"), 0, 24, 1009)])
+    call = each("reel1", "jobs")
+    Peers.refusals[call] = List.filled(5, busy_for(1))
+    started = Clock.monotonic()
+    expect findings().has("To order: a A new version 40 1001..1040")
+    expect Clock.monotonic() - started >= 5s and times_asked(call) == 6
+  })
+}
+
+test "a 429 that asks for no wait uses up a try, and one that asks for ten minutes ends the run" {
+  with_servers(() => {
+    call = each("reel1", "jobs")
+    (refusal, tries) = each((FakeResponse { status: 429 }, 4), (busy_for(0), 4), (busy_for(600), 1))
+    Peers.refusals[call] = List.filled(5, refusal)
+    started = Clock.monotonic()
+    expect complaint().contains("429") and times_asked(call) == tries
+    expect Clock.monotonic() - started < 1s * tries
+  })
+}
+
+test "six reels are read from a server that allows one call a second" {
+  with_servers(() => {
+    start_film([])
+    Peers.reels["r7"] = List.filled_by(6, n => "reel{n}")
+    for n in 0..6 {
+      Peers.sequences["reel{n}"] = [clip(shot("s{n}"), 0, 24, 1009)]
+    }
+
+    Peers.next_turn = Clock.monotonic()
+    run = run_command("tide")
+    expect run.exit_code == 0 and run.stdout.lines()[1] == "6 not delivered"
   })
 }
