@@ -1289,3 +1289,53 @@ test "six reels are read from a server that allows one call a second" {
     expect run.exit_code == 0 and run.stdout.lines()[1] == "6 not delivered"
   })
 }
+
+test "so are so many sequences that one call could wait for minutes while the others take turns" {
+  with_servers(() => {
+    start_nesting(150)
+    Peers.next_turn = Clock.monotonic()
+    run = run_command("tide")
+    expect run.exit_code == 0 and run.stdout.lines()[1] == "150 not delivered"
+  })
+}
+
+type Seconds = Int where 0 <= it <= 70
+type Setback = limited(Seconds) | unavailable(Seconds) | dropped
+type Setbacks = List<Setback> where it.size <= 10
+
+test "a call gives up only after four real failures, or about two minutes of waiting" (
+  setbacks: Setbacks,
+  is_vendor: Bool,
+) {
+  var answers = List<FakeResponse>(), failures = 0, waited = 0, gives_up = false
+  for setback in setbacks {
+    (answer, wait) = match setback {
+      :limited(seconds) => (busy_for(seconds), Int(seconds))
+      :unavailable(seconds) => (FakeResponse { ..busy_for(seconds), status: 503 }, Int(seconds))
+      :dropped => (FakeResponse { status: 0 }, 0)
+    }
+
+    answers.push(answer)
+    if answer.status != 429 or wait == 0 { failures += 1 }
+    gives_up = failures == 4 or waited + wait > 128
+    if gives_up { break }
+    waited += wait
+  }
+
+  with_servers(() => {
+    call = if is_vendor { "jobs" } else { "reel1" }
+    Peers.refusals[call] = answers
+    started = Clock.monotonic()
+    run = run_command("tide")
+    expect (run.exit_code, run.stdout) == if gives_up { (1, "") } else { (0, full_report) }
+    expect times_asked(call) == if gives_up { answers.size } else { answers.size + 1 }
+    expect 1s * waited <= Clock.monotonic() - started <= 1s * waited + 5s
+  })
+}
+
+test "a server that always asks for a wait is given up on after about two minutes" {
+  with_servers(() => {
+    Peers.refusals["reel1"] = List.filled(200, busy_for(1))
+    expect complaint().contains("429") and times_asked("reel1") == 129
+  })
+}
