@@ -28,7 +28,7 @@
 14. No row of that report is about any other shot, apart from a change to one that the reel used in
     the other revision.
 15. Two different names are never taken as one.
-16. A call never loses a try because other calls failed.
+16. A call never loses a try because other calls failed, or because a 429 told it to wait.
 
 ## Other rules
 README.md gives the servers' API, what each status and each change means, what a change costs, and
@@ -70,4 +70,8 @@ more rules under "Limits".
   the count of spares at each level of nesting, even if `plate_frames` would cut them short.
 - One response has to fit in 16 MB, which is about 80,000 clips.
 - A call has 30 seconds, and is tried up to four times if it's lost or gets 429, 500, 502, 503 or 504.
-  It waits as Retry-After asks, but gives up if that comes to more than about two minutes.
+  A 429 whose Retry-After asks for a wait isn't one of the four. One with 0, a date that's past or
+  nothing readable is.
+- A call waits as Retry-After asks, but gives up at once if its waits, after any of those statuses,
+  would come to more than 128 seconds. That's so even if it's the run's other calls, up to seven at a
+  time, that keep using up the edit server's rate limit.

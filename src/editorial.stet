@@ -43,7 +43,7 @@ pub fn fetch_cut(api: web.Client, film: Str, wanted: Str) -> Cut {
   }
 
   calls.check_path_name(wanted, "revision")
-  revision = api.get_json<Revision>("/films/{film}/revisions/{wanted}") catch e {
+  revision = calls.get_json<Revision>(api, "/films/{film}/revisions/{wanted}") catch e {
     fail error.other("can't read revision {wanted} of {film}: {e}")
   }
 
@@ -79,7 +79,10 @@ fn fetch_clips(api: web.Client, film: Str, revision: Str, id: Str) -> List<Clip>
   claim if succeeds { was_read(revision, id, result) }
 
   calls.check_path_name(id, "sequence")
-  sequence = api.get_json<Sequence>("/films/{film}/revisions/{revision}/sequences/{id}") catch e {
+  sequence = calls.get_json<Sequence>(
+    api,
+    "/films/{film}/revisions/{revision}/sequences/{id}",
+  ) catch e {
     fail error.other("can't read sequence {id}: {e}")
   }
 

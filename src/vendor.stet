@@ -2,6 +2,7 @@
 import error
 import json { Json }
 import web
+import ./calls
 import ./cut { Name, NonEmptyText }
 import ./work { Approval, Delivery, Job, ShotWork }
 
@@ -69,7 +70,7 @@ fn fetch_pages<T: Json + Owned + Key + Copy>(api: web.Client, film: Str, list: S
   claim if succeeds { is_whole_list(result) }
 
   var items = Set<T>(), followed = Set<NonEmptyText>(), idle_pages = 0
-  var page = api.get_json<Page<T>>("/films/{film}/{list}")
+  var page = calls.get_json<Page<T>>(api, "/films/{film}/{list}")
   loop {
     invariant every item: T {
       (items.has(item) or page.items.has(item))
@@ -87,6 +88,6 @@ fn fetch_pages<T: Json + Owned + Key + Copy>(api: web.Client, film: Str, list: S
       fail error.other("{max_idle_pages} pages in a row had nothing new")
     }
 
-    page = api.get_json<Page<T>>("/films/{film}/{list}?cursor={cursor}")
+    page = calls.get_json<Page<T>>(api, "/films/{film}/{list}?cursor={cursor}")
   }
 }
