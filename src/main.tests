@@ -555,6 +555,32 @@ test "an open extension of a rejected version counts toward the new version" {
   })
 }
 
+test "a version that has no needed frame isn't extended" {
+  with_servers(() => {
+    start_film([clip(shot("a"), 0, 24, 1009)])
+    deliver_approved(1, 1, 40)
+    if each(false, true) { Peers.deliveries[0].frames = [] }
+    too_short = "Shots: a too short - reel1 1001..1040 of A"
+    expect findings() == [too_short, "To order: a A new version 40 1001..1040"]
+    expect run_command("tide --json").stdout.contains(`"base_version":null`)
+
+    Peers.jobs = [taken("j1", "a", 1001, 1020)]
+    expect findings() == [
+      too_short,
+      "To order: a A new version 20 1021..1040",
+      "Already on order: a A new version 20 1001..1020",
+    ]
+  })
+}
+
+test "a version that has one needed frame is extended" {
+  with_servers(() => {
+    start_film([clip(shot("a"), 0, 24, 1009)])
+    deliver_approved(1, 1, 1001)
+    expect findings()[1..] == ["To order: a A extension of v1 39 1002..1040"]
+  })
+}
+
 // ## Changes since another revision
 
 // The film so far becomes r1, and the latest revision, r2, has these reels.
