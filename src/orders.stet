@@ -29,12 +29,19 @@ pub spec fn is_exact(plan: Plan, plate: Name, wanted: Frames, jobs: [Job]) -> Bo
   }
 }
 
-// Whether it extends a version that can be used, and starts afresh only if there's none.
-pub spec fn has_sound_base(plan: Plan, versions: [Version]) -> Bool {
+// Whether some frame that's wanted could go into the film from this version.
+spec fn is_worth_extending(version: Version, plate: Name, wanted: Frames) -> Bool {
+  version.plate == plate
+    and version.standing is not :rejected
+    and any frame: Int { wanted.has(frame) and version.frames.has(frame) }
+}
+
+// Whether it extends a version that's worth it, and starts afresh only if there's none.
+pub spec fn has_sound_base(plan: Plan, wanted: Frames, versions: [Version]) -> Bool {
   if plan.base is some(base) {
-    versions.has(base) and base.plate == plan.plate and base.standing is not :rejected
+    versions.has(base) and is_worth_extending(base, plan.plate, wanted)
   } else {
-    every version in versions { version.plate != plan.plate or version.standing is :rejected }
+    every version in versions { not is_worth_extending(version, plan.plate, wanted) }
   }
 }
 
@@ -62,7 +69,7 @@ pub spec fn is_chosen(chosen: Plan, wanted: Frames, versions: [Version], jobs: [
 // it can't depend on where the film uses them.
 pub fn plan(plate: Name, wanted: Frames, versions: [Version], jobs: [Job]) -> Plan {
   claim is_exact(result, plate, wanted, jobs)
-  claim has_sound_base(result, versions)
+  claim has_sound_base(result, wanted, versions)
   claim is_thrifty(result, wanted, versions, jobs)
 
   on_order = frames_of(jobs.filter(job => job.plate == plate and job.state is not :closed))

@@ -91,7 +91,7 @@ spec fn ShotReview.has_right_plan(
       wanted.has(frame) == is_wanted(frame, plan.plate, shot_needs)
     }
       and is_exact(plan, plan.plate, wanted, jobs)
-      and has_sound_base(plan, versions)
+      and has_sound_base(plan, wanted, versions)
       and is_thrifty(plan, wanted, versions, jobs)
       and orders.is_chosen(plan, wanted, versions, jobs)
   }

@@ -156,7 +156,9 @@ def check(entry, versions, shot_jobs):
     def in_jobs(state):
         return {job["id"]: frames_in(job["frames"]) for job in shot_jobs if (job["plate"], job["state"]) == (plate, state)}
 
-    missing = wanted - (alive[entry["base_version"]] if alive else set())
+    bases = {number: has for number, has in alive.items() if has & wanted} or {None: set()}
+    assert entry["base_version"] in bases, entry
+    missing = wanted - bases[entry["base_version"]]
     stalled = missing.difference(*in_jobs("active").values())
     order = stalled.difference(*in_jobs("paused").values())
     assert frames_in(entry["missing"]) == missing and frames_in(entry["order"]) == order, entry
