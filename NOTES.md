@@ -29,6 +29,7 @@
     the other revision.
 15. Two different names are never taken as one.
 16. A call never loses a try because other calls failed, or because a 429 told it to wait.
+17. An order only extends a version that has a frame that I need.
 
 ## Other rules
 README.md gives the servers' API, what each status and each change means, what a change costs, and
@@ -42,7 +43,7 @@ more rules under "Limits".
 - Frames between two uses of a shot aren't needed, apart from the spares.
 - Frames from two versions are never put together. An order extends the version that leaves least to
   order, then least to wait for, then an approved one, then the newest. It never extends one that's
-  rejected or outdated.
+  rejected or outdated, or has no needed frame. So a shot that's too short can need a new version.
 - Frames in a paused job aren't ordered again. The job is listed to resume, unless active jobs have
   those frames too. Frames in a closed job count only once they're delivered.
 - A job goes on if the cut needs any of its frames, even if the shot is ready.

@@ -201,8 +201,9 @@ below, says where they stop.
   and the usable versions are exactly those. Every other status is as in the table above.
 - Every needed shot that's cut from one plate gets an order, which may be empty. It's exactly the
   needed frames that are in neither the version that it extends nor an open job for that plate.
-- An order extends a version unless all are rejected or outdated, and never extends one of those.
-  It's empty if a version that it could extend has every frame, or will once the open jobs are done.
+- An order never extends a version that's rejected, is outdated or has none of the needed frames, and
+  is for a new version only if that leaves none. It's empty if a version that it could extend has every
+  frame, or will once the open jobs are done.
 - An active job can be paused exactly when none of its frames is needed. A paused job is to be resumed
   exactly when it has a needed frame that's in neither the version to extend nor an active job.
   With mixed plates, none is resumed.

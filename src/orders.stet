@@ -6,7 +6,7 @@ import ./status { frames_wanted, is_candidate, is_wanted }
 import ./work { Job, Version }
 
 // How to get one version that has every frame. Frames from different versions are never put
-// together, so this builds on one of them, or on none if there's no candidate.
+// together, so this builds on one of them, or on none if no candidate has a needed frame.
 pub data Plan {
   plate: Name,
   base: Version?,
@@ -73,7 +73,8 @@ pub fn plan(plate: Name, wanted: Frames, versions: [Version], jobs: [Job]) -> Pl
   claim is_thrifty(result, wanted, versions, jobs)
 
   on_order = frames_of(jobs.filter(job => job.plate == plate and job.state is not :closed))
-  candidates = versions.filter(version => is_candidate(version, plate))
+  candidates =
+    versions.filter(version => is_candidate(version, plate) and version.frames.overlaps(wanted))
   base = copy candidates.min_by(version => cost_to_extend(version, wanted, on_order))
 
   // A version that will do leaves nothing to order, so the cheapest one does too.
@@ -84,6 +85,11 @@ pub fn plan(plate: Name, wanted: Frames, versions: [Version], jobs: [Job]) -> Pl
   missing = if base is some(version) { wanted.without(version.frames) } else { wanted }
   order = missing.without(on_order)
   prove every frame: Int { on_order.has(frame) == is_on_order(frame, plate, jobs) }
+
+  // If one will do without having a wanted frame, they're all on order already.
+  prove every version in versions {
+    if is_candidate(version, plate) and will_do(version, wanted, on_order) { order.is_empty() }
+  }
 
   Plan { plate, base, missing, order }
 }

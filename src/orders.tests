@@ -13,6 +13,8 @@ test ordered {
   [version(1, :pending, 0, 99)], []       => (1, "")
   [version(1, :rejected, 0, 99)], []      => (none, "10..39")
   [version(1, :approved, 0, 99, "B")], [] => (none, "10..39")
+  [version(1, :approved, 0, 9)], []       => (none, "10..39")
+  [version(1, :pending, 0, 10), version(2, :approved, 40, 99)], [] => (1, "11..39")
   [version(1, :approved, 10, 29), version(2, :approved, 30, 39)], [] => (1, "30..39")
   [version(1, :approved, 10, 29), version(2, :pending, 10, 29)], [] => (1, "30..39")
   [version(1, :approved, 10, 29), version(2, :approved, 10, 29)], [] => (2, "30..39")
