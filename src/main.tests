@@ -263,6 +263,29 @@ test "a wrong option or setting exits with 2" {
   })
 }
 
+test "an option that takes a value is refused if it's given twice" {
+  with_servers(() => {
+    options = each(
+      "--reel reel1 --reel reel2",
+      "--reel reel1 --reel=reel1",
+      "--spares 16 --spares 0",
+      "--spares=8 --json --spares=8",
+      "--revision r1 --revision r2",
+      "--since r1 --since r1",
+    )
+    run = run_command("tide {options}")
+    expect run.exit_code == 2 and run.stdout == "" and Peers.asked.is_empty()
+    name = options.replace("=", " ").cut(' ').0
+    expect run.stderr.contains("{name} was given twice")
+  })
+}
+
+test "--json may be repeated, since it has no value to lose" {
+  with_servers(() => {
+    expect run_command("tide --json --json") == run_command("tide --json")
+  })
+}
+
 test "if any reel or nested sequence can't be read, nothing is called ready or unneeded" {
   with_servers(() => {
     id = each("reel1", "reel2", "storm")
