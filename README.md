@@ -40,7 +40,7 @@ as a bearer token, so a URL has to be https unless it's on the same machine.
 
 The default is the latest revision, with 8 spare frames at each end. It exits with 0 after a report,
 whatever that found, with 1 if anything couldn't be read or used, and with 2 for a wrong option or
-setting. There's never a partial report.
+setting. An option that takes a value can't be given twice. There's never a partial report.
 
 | Status | Meaning |
 |-|-|

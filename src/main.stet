@@ -194,7 +194,7 @@ fn main() -> u8 {
 
   claim never uses Stdout except [io.write_stdout, cli.read, cli.report]
 
-  options = cli.read<Options>("cutcheck") catch e { return cli.report(e) }
+  options = cli.read<Options>("cutcheck", reject_repeats: true) catch e { return cli.report(e) }
   (edit_api, vendor_api) = connect() catch e { return io.report(2, "cutcheck: {e}") }
   found = requested_report(edit_api, vendor_api, options) catch e {
     return io.report(1, "cutcheck: {e}")
