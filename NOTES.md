@@ -1,10 +1,9 @@
 # Notes
 
 ## Open questions
-- Should `--reel` also point out a job that only another reel needs? The ticket asks for the jobs that
-  "the reel has no use for", to pause them, but pausing that one would break rule 6. So it isn't
-  listed. For rules 1, 2 and 5, a shot that reels share also keeps the whole film's needed frames,
-  status and order, so it can be too short in a reel that has all of its own frames.
+- Should a page's cursor with half a surrogate pair fail the run, as a name does? It isn't among the
+  names that you listed, so it's sent back with U+FFFD in that place. If the vendor answered such a
+  cursor with some other page, items could be missed.
 
 ## Rules that must always hold
 1. A shot is ready only if one approved version has every frame that I need, spares included.
@@ -56,6 +55,8 @@ more rules under "Limits".
   any in the revision being checked. A fault in that revision alone is reported as without `--since`.
 - `--reel` only chooses which shots and changes are listed. Each is as in the whole film's report, so
   a shot that leaves for another reel is moved, and a fault in any reel fails the run.
+- A shot that reels share keeps the whole film's frames, status and order, so it can be too short in a
+  reel that has all of its own frames. A job that only another reel needs isn't pointed out.
 - A reel uses a shot if it needs a frame of it. A sequence that a revision doesn't list as a reel is no
   reel of that revision, even if it's one in the other.
 - A `--reel` that the revision doesn't have is reported only if nothing else fails the run.

@@ -126,7 +126,7 @@ To order
 
 Every reel is still read, and **a shot that's in several reels is judged on all of them,** just as in
 the whole film's report. So its needed frames, status and order take in the other reels under "Reels",
-and a job that one of those needs is never listed to pause.
+and a job that one of those needs is never listed to pause, or pointed out in any other way.
 
 With `--since`, the changes and their totals are for the shots that the reel uses in either revision.
 The other revision needn't have that reel. If the one being checked doesn't, the run exits with 1.
@@ -166,6 +166,9 @@ Both answer GET requests with JSON. demo/tide.json has a sample of each record.
   paused even if lengthening that part by the spares would bring it into view.
 - An open job's frames count toward whichever version is being ordered, even if the job began as an
   extension of one that's since been rejected.
+- "Ready" doesn't vouch for an unreviewed or undelivered version that's cut in.
+- An extension that's delivered with only its new frames is ordered again.
+- Only the whole film's report is sure to list the jobs to pause for a shot that's in no reel.
 - A damaged name fails the run, since it can't be told from another. That's a shot, plate, job,
   sequence or revision that either server names with half a surrogate pair, such as `"pr\udce9"`, or
   with U+FFFD. The message says which revision, sequence or vendor's list has it. Fields that are
@@ -243,8 +246,9 @@ unknown field or shows a frame outside its `plate_frames`, that no sequence is n
 no page's cursor comes up twice, and that a list's pages keep bringing new items.
 
 ## What's only tested
-- The calls themselves: their paths, tokens, cursors, retries and time limit, and reading their JSON,
-  which includes finding a clip's unknown fields. The proofs start from the records that are read.
+- The calls themselves: their paths, tokens, cursors, retries, waits and time limit, and reading their
+  JSON, which includes finding a clip's unknown fields, and that two different names are never read as
+  one. The proofs start from the records that are read.
 - That good answers are accepted, and that a run ends, and soon. It won't if a server invents new
   records forever, and it's slow if the nesting makes millions of separate stretches of frames.
 - Which version to extend when several could be, and that an exact repeat in a list counts once.
