@@ -173,6 +173,8 @@ Both answer GET requests with JSON. demo/tide.json has a sample of each record.
   sequence or revision that either server names with half a surrogate pair, such as `"pr\udce9"`, or
   with U+FFFD. The message says which revision, sequence or vendor's list has it. Fields that are
   ignored may hold anything.
+- A page's cursor isn't a name. If it has half a surrogate pair, it's sent back with U+FFFD in that
+  place, so items could be missed if the vendor answered that with some other page.
 
 ## What's proved
 These hold for any answers that the servers give, in a run that doesn't crash. "What's only tested",
