@@ -1,5 +1,6 @@
 // These tests run the real main against fakes of both servers.
 import json { Json }
+import time
 import server/scenarios {
   Behavior, CommandResult, FakeResponse, PeerRequest, Peers, peer_address, run_command, set_peer,
   set_peer_behavior,
@@ -61,9 +62,11 @@ Servers is Peers {
 
 fn last_part(call: Str) -> Str { call.cut_last('/').1 else call }
 
-fn busy_for(seconds: Int) -> FakeResponse {
-  FakeResponse { status: 429, headers: [("Retry-After", "{seconds}")] }
+fn busy(retry_after: Str) -> FakeResponse {
+  FakeResponse { status: 429, headers: [("Retry-After", retry_after)] }
 }
+
+fn busy_for(seconds: Int) -> FakeResponse { busy("{seconds}") }
 
 fn Servers.answer(self, request: PeerRequest) -> FakeResponse {
   if request.route.size < 4 or request.route[2] != "tide" { return FakeResponse { status: 404 } }
@@ -604,6 +607,31 @@ test "a version that has one needed frame is extended" {
   })
 }
 
+test "a number from 1,000 up has a comma in the title, but not in a table" {
+  with_servers(() => {
+    start_film([clip(shot("a"), 0, 24, 1009)])
+    Peers.reels["r7"] = ["reel1"]
+    expect run_command("tide --spares 1000").stdout.lines()[0]
+      == "tide, revision r7: 1 reel, 1,000 spare frames at each end"
+    expect findings("tide --spares 1000")[1..] == ["To order: a A new version 2024 9..2032"]
+  })
+}
+
+test "an answer over 16 MB stops the run, and isn't asked for again" {
+  with_servers(() => {
+    start_film([clip(shot("a"), 0, 24, 1009)])
+    (letters, fits) = each((15_000_000, true), (17_000_000, false))
+    Peers.rewrites = [(`{"id":"reel1",`, `{"id":"reel1","note":"` + "x".repeat(letters) + `",`)]
+    if fits {
+      expect findings().has("To order: a A new version 40 1001..1040")
+    } else {
+      expect complaint().contains("cutcheck: can't read sequence reel1: the response was too large")
+    }
+
+    expect times_asked("reel1") == 1
+  })
+}
+
 // ## Changes since another revision
 
 // The film so far becomes r1, and the latest revision, r2, has these reels.
@@ -781,6 +809,21 @@ test "a replated shot's whole order is new, even if it had that plate among othe
       "a | replated | reel1 | reel1 | {gained} | 1001..1040 of A",
       "a | {was} | outdated | - | 1001..1040 | - | -",
       "1 changed shot, 40 new frames to order",
+    ]
+  })
+}
+
+test "a paused job is to resume only once its shot's plates are no longer mixed" {
+  with_servers(() => {
+    start_film([clip(shot("a"), 0, 24, 1009), clip(shot("a", "B"), 24, 10, 1009)])
+    Peers.jobs = [taken("j1", "a", 1001, 1040, :paused)]
+    recut([clip(shot("a"), 0, 24, 1009)])
+    expect findings("tide --revision r1")
+      == ["Shots: a mixed plates - reel1 1001..1040 of A; 1001..1026 of B"]
+    expect added_rows() == [
+      "a | replated | reel1 | reel1 | - | 1001..1026 of B",
+      "a | mixed plates | not delivered | - | - | - | j1",
+      "1 changed shot, 0 new frames to order",
     ]
   })
 }
@@ -1042,6 +1085,17 @@ test "nor is a job for the plate that another reel uses" {
   })
 }
 
+test "a reel that's nested in another uses its shots too, and is judged on both" {
+  with_servers(() => {
+    start_with_ready_shot()
+    Peers.sequences["reel2"] = [clip(nested("reel1"), 0, 12, 0, 2)]
+    expect findings(each("tide", "tide --reel reel1")) == [
+      "Shots: a too short - reel1, reel2 993..1048 of A",
+      "To order: a A extension of v1 16 993..1000, 1041..1048",
+    ]
+  })
+}
+
 test "there's no report on one reel if another can't be read" {
   with_servers(() => {
     _ = Peers.sequences.swap_remove("reel2")
@@ -1104,6 +1158,18 @@ test "the other revision needn't have the reel, but the one being checked must" 
       "1 changed shot, 0 new frames to order",
     ]
     expect complaint("tide --reel reel2 --revision r1" + each("", " --since r2"))
+      == "cutcheck: revision r1 has no reel called reel2\n"
+  })
+}
+
+test "a nested sequence that becomes a reel wasn't one before, so its shot has moved" {
+  with_servers(() => {
+    start_film([clip(nested("reel2"), 0, 24, 0)], [clip(shot("a"), 0, 24, 1009)])
+    Peers.reels["r1"] = ["reel1"]
+    recut([], [clip(shot("a"), 0, 24, 1009)])
+    expect added_rows("tide --reel reel2")
+      == ["a | moved | reel1 | reel2 | - | -", "1 changed shot, 0 new frames to order"]
+    expect complaint("tide --revision r1 --reel reel2")
       == "cutcheck: revision r1 has no reel called reel2\n"
   })
 }
@@ -1235,6 +1301,17 @@ test "wherever a server sends a damaged name, the run stops and says where" {
   })
 }
 
+test "a cursor with half a surrogate pair is sent back with U+FFFD in its place" {
+  with_servers(() => {
+    start_with_ready_shot()
+    last_page = `{"items":` + json.encode(Peers.deliveries) + `,"next":null}`
+    Peers.refusals["deliveries"] = [FakeResponse { body: `{"items":[],"next":"c\udce9"}` }]
+    Peers.refusals["deliveries c\u{fffd}"] = [FakeResponse { body: last_page }]
+    expect findings() == ["Shots: a ready v1 reel1 1001..1040 of A"]
+    expect times_asked("deliveries c\u{fffd}") == 1
+  })
+}
+
 test "a name on the command line is looked for, even if it has U+FFFD" {
   with_servers(() => {
     (command, reason) = each(
@@ -1322,6 +1399,26 @@ test "a 429 that asks for no wait uses up a try, and one that asks for ten minut
     started = Clock.monotonic()
     expect complaint().contains("429") and times_asked(call) == tries
     expect Clock.monotonic() - started < 1s * tries
+  })
+}
+
+test "a 429 doesn't use up a try if its Retry-After is a date that's ahead" {
+  with_servers(() => {
+    start_film([clip(shot("a"), 0, 24, 1009)])
+
+    // Each answer is asked for at the date in the one before, so its own is two seconds ahead.
+    Peers.refusals["reel1"] =
+      List.filled_by(5, n => busy(time.format_http(Clock.now() + 2s * (n + 1))))
+    expect findings().has("To order: a A new version 40 1001..1040")
+    expect times_asked("reel1") == 6
+  })
+}
+
+test "a 429 uses up a try if its Retry-After is a date that's past, or can't be read" {
+  with_servers(() => {
+    start_film([clip(shot("a"), 0, 24, 1009)])
+    Peers.refusals["reel1"] = List.filled(5, busy(each(time.format_http(Clock.now() - 1m), "soon")))
+    expect complaint().contains("429") and times_asked("reel1") == 4
   })
 }
 

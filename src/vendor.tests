@@ -38,6 +38,12 @@ test "a cursor isn't a name, so it may have U+FFFD" {
   expect refusal([page("", `"\ufffd"`), page(""), page(""), page("")]) == "no failure"
 }
 
+test "half a surrogate pair in a cursor goes into the query as U+FFFD" {
+  var http = web.FakeHttp { replies: [page(""), page("", `"c\udce9"`), page(delivery), page("")] }
+  expect fetch_from(edit http)["S"].versions.size == 1
+  expect http.sent[2].url.ends_with("/deliveries?cursor=c%EF%BF%BD")
+}
+
 test "pages that never end are refused" {
   expect refusal([page("", `"a"`), page("", `"b"`), page("", `"a"`)])
     == "can't read the vendor's jobs: the pages go round in a circle"
