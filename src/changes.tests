@@ -1,15 +1,13 @@
-import ./cut { Clip, Cut, Shot }
-import ./samples { clip, film, job, shot, version }
+import ./cut { Clip, Cut }
+import ./samples { clip, film, job, shot, version, work_on_s }
 import ./work { ShotWork, Version }
 
 fn changes_between(
   before: Cut,
   after: Cut,
-  work_on_s: ShotWork? = none,
+  work_by_shot: Map<Name, ShotWork> = Map(),
   spares: u8 = 0,
 ) -> List<Change> {
-  var work_by_shot = Map<Name, ShotWork>()
-  if work_on_s is some(known) { work_by_shot["S"] = known }
   between(
     review.of_film(before, work_by_shot, spares),
     review.of_film(after, work_by_shot, spares),
@@ -60,7 +58,7 @@ test "another place in the reel, order of reels or version cut in is no change" 
   after = each(
     two_reels([clip(shot("S"), 100, 11, 10)], [using(10, 15), using(16, 20)]),
     film([("reel2", [using(10, 20)]), ("reel1", [using(10, 20)])]),
-    two_reels([clip(:shot(Shot { id: "S", plate: "A", version: 2 }), 0, 11, 10)], [using(10, 20)]),
+    two_reels([clip(shot("S", version: 2), 0, 11, 10)], [using(10, 20)]),
   )
   expect changes_between(before, after) == []
 }
@@ -75,7 +73,7 @@ test "the changes are in order of shot, whichever cut has it" {
 // ## Costs
 
 fn cost(before: [Clip], after: [Clip], versions: List<Version>, jobs: List<Job> = []) -> Change {
-  changes_between(two_reels(before), two_reels(after), ShotWork { versions, jobs }, 2)[0]
+  changes_between(two_reels(before), two_reels(after), work_on_s(versions, jobs), 2)[0]
 }
 
 test "a new order leaves out what would have been ordered before, but only from the same plate" {

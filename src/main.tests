@@ -5,10 +5,10 @@ import server/scenarios {
   Behavior, CommandResult, FakeResponse, PeerRequest, Peers, peer_address, run_command, set_peer,
   set_peer_behavior,
 }
-import ./cut { Clip, Shot }
-import ./frames { Frame, Span }
-import ./samples { clip, nested, shot, shot_within }
-import ./work { Approval, Decision, Delivery, Job, JobState }
+import ./cut { Clip }
+import ./frames { Frame }
+import ./samples { approval, clip, delivery, job, nested, rejection, shot, shot_within }
+import ./work { Approval, Delivery, Job }
 
 with scenarios
 
@@ -50,7 +50,7 @@ Servers is Peers {
       @calls_until_delivery = calls - 1
       if calls == 0 {
         @jobs[0].state = :closed
-        @deliveries.push(delivered("wave", 2, 1009, 1065))
+        @deliveries.push(delivery("wave", 2, 1009, 1065))
       }
     }
 
@@ -100,24 +100,12 @@ fn page_of<T: Json>(items: [T], request: PeerRequest) -> FakeResponse {
   FakeResponse { body: `{"items":[` + listed + `],"next":` + next + "}" }
 }
 
-fn delivered(id: Name, version: Size, first: Frame, last: Frame) -> Delivery {
-  Delivery { shot: id, version, plate: "A", frames: [Span { first, last }] }
-}
-
-fn decided(order: Int, id: Name, version: Size, decision: Decision = :approved) -> Approval {
-  Approval { id: order, shot: id, version, decision }
-}
-
-fn taken(job: Name, id: Name, first: Frame, last: Frame, state: JobState = :active) -> Job {
-  Job { id: job, shot: id, plate: "A", frames: [Span { first, last }], state }
-}
-
 with Peers = Servers {
   sequences: Map.of_pairs([
     (
       "reel1",
       [
-        clip(:shot(Shot { id: "dock", plate: "A", version: 1 }), 0, 24, 1009),
+        clip(shot("dock", version: 1), 0, 24, 1009),
         clip(nested("storm"), 24, 20, 0, 2),
         clip(shot("gull", "B"), 44, 10, 1009),
       ],
@@ -133,27 +121,27 @@ with Peers = Servers {
     ("storm", [clip(shot("wave"), 0, 100, 1017), clip(shot("whale"), 100, 50, 1009)]),
   ]),
   jobs: [
-    taken("j1", "wave", 1061, 1065),
-    taken("j2", "whale", 1001, 1066),
-    taken("j3", "gull", 1001, 1026),
-    taken("j4", "reef", 1001, 1026, :paused),
-    taken("j5", "dock", 1041, 1050),
+    job("j1", :active, 1061, 1065, shot: "wave"),
+    job("j2", :active, 1001, 1066, shot: "whale"),
+    job("j3", :active, 1001, 1026, shot: "gull"),
+    job("j4", :paused, 1001, 1026, shot: "reef"),
+    job("j5", :active, 1041, 1050, shot: "dock"),
   ],
   deliveries: [
-    delivered("dock", 1, 1001, 1040),
-    delivered("dock", 2, 1001, 1040),
-    delivered("dock", 3, 1001, 1040),
-    delivered("wave", 1, 1009, 1060),
-    delivered("gull", 1, 1001, 1026),
-    delivered("mast", 1, 1001, 1026),
+    delivery("dock", 1, 1001, 1040),
+    delivery("dock", 2, 1001, 1040),
+    delivery("dock", 3, 1001, 1040),
+    delivery("wave", 1, 1009, 1060),
+    delivery("gull", 1, 1001, 1026),
+    delivery("mast", 1, 1001, 1026),
   ],
   approvals: [
-    decided(1, "dock", 1),
-    decided(2, "dock", 2),
-    decided(3, "dock", 3),
-    decided(4, "wave", 1),
-    decided(5, "gull", 1),
-    decided(6, "dock", 3, :rejected),
+    approval(1, "dock", 1),
+    approval(2, "dock", 2),
+    approval(3, "dock", 3),
+    approval(4, "wave", 1),
+    approval(5, "gull", 1),
+    rejection(6, "dock", 3),
   ],
 }
 
@@ -252,7 +240,7 @@ test "one more spare makes a ready shot too short, and keeps its extension going
 
 test "a name from a server can't forge a line of the report" {
   with_servers(() => {
-    Peers.jobs.push(taken("j6\nTo order\u{1b}[2J", "kelp", 1, 9))
+    Peers.jobs.push(job("j6\nTo order\u{1b}[2J", :active, 1, 9, shot: "kelp"))
     expect run_command("tide").stdout.contains("  j6\u{fffd}To order\u{fffd}[2J  kelp")
   })
 }
@@ -393,8 +381,8 @@ fn start_film(take reel1: List<Clip>, take reel2: List<Clip> = []) {
 }
 
 fn deliver_approved(version: Size, first: Frame, last: Frame) {
-  Peers.deliveries.push(delivered("a", version, first, last))
-  Peers.approvals.push(decided(version, "a", version))
+  Peers.deliveries.push(delivery("a", version, first, last))
+  Peers.approvals.push(approval(version, "a", version))
 }
 
 // Each row of the report, after its section's title, with one space between columns.
@@ -446,7 +434,7 @@ test "unknown fields outside clips are ignored, from both servers" {
   with_servers(() => {
     start_film([clip(shot("a"), 0, 24, 1009)])
     deliver_approved(1, 1001, 1040)
-    Peers.jobs = [taken("j1", "a", 1001, 1040, :closed)]
+    Peers.jobs = [job("j1", :closed, 1001, 1040, shot: "a")]
     note = each(`"x"`, `"x\udce9"`)
 
     // Every object outside the clip starts with one of these.
@@ -459,7 +447,7 @@ test "unknown fields outside clips are ignored, from both servers" {
 }
 
 fn start_with_v2_cut_in() {
-  start_film([clip(:shot(Shot { id: "a", plate: "A", version: 2 }), 0, 24, 1009)])
+  start_film([clip(shot("a", version: 2), 0, 24, 1009)])
   deliver_approved(1, 1001, 1040)
 }
 
@@ -478,7 +466,7 @@ test "a final that's cut in and too short is to be replaced by the usable versio
 test "work in progress that's cut in and too short is left alone" {
   with_servers(() => {
     start_with_v2_cut_in()
-    Peers.deliveries.push(delivered("a", 2, 1015, 1020))
+    Peers.deliveries.push(delivery("a", 2, 1015, 1020))
     expect findings() == ["Shots: a ready v1 reel1 1001..1040 of A"]
   })
 }
@@ -487,7 +475,7 @@ test "work in progress that's cut in and too short is left alone" {
 fn start_at_head_of_plate() {
   start_film([clip(shot("a"), 0, 24, 0)])
   deliver_approved(1, 0, 31)
-  Peers.jobs = [taken("j1", "a", -8, -1)]
+  Peers.jobs = [job("j1", :active, -8, -1, shot: "a")]
 }
 
 // The edit server sends this JSON as every shot's `plate_frames`.
@@ -571,8 +559,8 @@ test "an open extension of a rejected version counts toward the new version" {
   with_servers(() => {
     start_film([clip(shot("a"), 0, 24, 1009)])
     deliver_approved(1, 1001, 1030)
-    Peers.jobs = [taken("j1", "a", 1031, 1040)]
-    Peers.approvals.push(decided(2, "a", 1, :rejected))
+    Peers.jobs = [job("j1", :active, 1031, 1040, shot: "a")]
+    Peers.approvals.push(rejection(2, "a", 1))
     expect findings() == [
       "Shots: a rejected - reel1 1001..1040 of A",
       "To order: a A new version 30 1001..1030",
@@ -590,7 +578,7 @@ test "a version that has no needed frame isn't extended" {
     expect findings() == [too_short, "To order: a A new version 40 1001..1040"]
     expect run_command("tide --json").stdout.contains(`"base_version":null`)
 
-    Peers.jobs = [taken("j1", "a", 1001, 1020)]
+    Peers.jobs = [job("j1", :active, 1001, 1020, shot: "a")]
     expect findings() == [
       too_short,
       "To order: a A new version 20 1021..1040",
@@ -713,7 +701,7 @@ test "--json has the same changes" {
 test "a change has every field, even those that are empty" {
   with_servers(() => {
     start_with_ready_shot()
-    Peers.jobs = [taken("j1", "a", 1001, 1040)]
+    Peers.jobs = [job("j1", :active, 1001, 1040, shot: "a")]
     recut([])
     expect changes_json()
       == `[{"shot":"a","change":"omitted","was_reels":["reel1"],"reels":[],`
@@ -744,7 +732,7 @@ test "a moved shot has no cost, and its order isn't new" {
 test "another place in the reel, with a version cut in, is no change" {
   with_servers(() => {
     start_with_ready_shot()
-    recut([clip(:shot(Shot { id: "a", plate: "A", version: 1 }), 100, 24, 1009)])
+    recut([clip(shot("a", version: 1), 100, 24, 1009)])
     expect added_text() == "\nNo changes since r1\n"
     expect changes_json() == "[]"
   })
@@ -753,7 +741,7 @@ test "another place in the reel, with a version cut in, is no change" {
 test "a gain that's already in a job isn't a new order" {
   with_servers(() => {
     extend_ready_shot()
-    Peers.jobs = [taken("j1", "a", 1041, 1043)]
+    Peers.jobs = [job("j1", :active, 1041, 1043, shot: "a")]
     expect added_rows() == [
       "a | extended | reel1 | reel1 | 1041..1044 of A | -",
       "a | ready | too short | v1 | 1044 | - | -",
@@ -783,7 +771,10 @@ test "one shot is omitted and another added, even if the vendor has heard of nei
     start_film([clip(shot("a"), 0, 24, 1009)])
     if is_known {
       deliver_approved(1, 1001, 1040)
-      Peers.jobs = [taken("j1", "a", 1001, 1040), taken("j2", "a", 2000, 2010)]
+      Peers.jobs = [
+        job("j1", :active, 1001, 1040, shot: "a"),
+        job("j2", :active, 2000, 2010, shot: "a"),
+      ]
     }
 
     recut([clip(shot("b", "B"), 0, 10, 1009)])
@@ -816,7 +807,7 @@ test "a replated shot's whole order is new, even if it had that plate among othe
 test "a paused job is to resume only once its shot's plates are no longer mixed" {
   with_servers(() => {
     start_film([clip(shot("a"), 0, 24, 1009), clip(shot("a", "B"), 24, 10, 1009)])
-    Peers.jobs = [taken("j1", "a", 1001, 1040, :paused)]
+    Peers.jobs = [job("j1", :paused, 1001, 1040, shot: "a")]
     recut([clip(shot("a"), 0, 24, 1009)])
     expect findings("tide --revision r1")
       == ["Shots: a mixed plates - reel1 1001..1040 of A; 1001..1026 of B"]
@@ -846,7 +837,7 @@ test "a trim makes a new order if another version is now the one to extend" {
 test "a change inside a nested sequence is found, with the same spares for both cuts" {
   with_servers(() => {
     start_with_ready_shot()
-    Peers.jobs = [taken("j3", "a", 1041, 1046, :paused)]
+    Peers.jobs = [job("j3", :paused, 1041, 1046, shot: "a")]
     Peers.sequences["reel1"] = [clip(nested("n"), 0, 24, 0)]
     Peers.sequences["n"] = [clip(shot("a"), 0, 100, 1009)]
     recut([clip(nested("n"), 0, 24, 0)])
@@ -868,7 +859,10 @@ test "a cell may have several reels, plates or jobs, and a moved shot is only in
   with_servers(() => {
     both = [clip(shot("a", "B"), 0, 10, 1009), clip(shot("a"), 0, 24, 1009)]
     start_film([both[0], clip(shot("b"), 0, 10, 1009)], [both[1]])
-    Peers.jobs = [taken("j1", "a", 1001, 1010), taken("j2", "a", 1011, 1020)]
+    Peers.jobs = [
+      job("j1", :active, 1001, 1010, shot: "a"),
+      job("j2", :active, 1011, 1020, shot: "a"),
+    ]
     recut([], [clip(shot("b"), 0, 10, 1009)])
     expect added_rows() == [
       "a | omitted | reel1, reel2 | - | - | 1001..1040 of A; 1001..1026 of B",
@@ -975,12 +969,15 @@ fn start_three_reels() {
   Peers.latest = "r2"
   Peers.reels["r2"] = ["reel1", "reel2", "reel3"]
   Peers.sequences["reel3"] = [clip(:footage, 0, 10, 0)]
-  Peers.sequences["n"] = [clip(:shot(Shot { id: "b", plate: "B", version: 1 }), 0, 10, 1009)]
-  Peers.jobs = [taken("j1", "a", 2000, 2010), Job { ..taken("j2", "z", 1001, 1020), plate: "Z" }]
+  Peers.sequences["n"] = [clip(shot("b", "B", version: 1), 0, 10, 1009)]
+  Peers.jobs = [
+    job("j1", :active, 2000, 2010, shot: "a"),
+    job("j2", :active, 1001, 1020, "Z", shot: "z"),
+  ]
   deliver_approved(1, 1001, 1040)
   for version in 1..=2 {
-    Peers.deliveries.push(Delivery { ..delivered("b", version, 1001, 1026), plate: "B" })
-    Peers.approvals.push(decided(1 + version, "b", version))
+    Peers.deliveries.push(delivery("b", version, 1001, 1026, "B"))
+    Peers.approvals.push(approval(1 + version, "b", version))
   }
 }
 
@@ -1047,7 +1044,7 @@ test "the JSON names the reel, and still lists all of them" {
 test "a paused job is to resume only in the report on its shot's reel" {
   with_servers(() => {
     start_three_reels()
-    Peers.jobs.push(taken("j3", "a", 1041, 1042, :paused))
+    Peers.jobs.push(job("j3", :paused, 1041, 1042, shot: "a"))
     pause = "Can be paused: j1 a A 2000..2010 the frames aren't in the cut"
     expect findings("tide --reel reel1") == [
       "Shots: a too short - reel1 1001..1044 of A",
@@ -1066,7 +1063,10 @@ test "a shot that reels share is judged on all of them, so another reel's job is
   with_servers(() => {
     start_with_ready_shot()
     Peers.sequences["reel2"] = [clip(shot("a"), 0, 5, 2008)]
-    Peers.jobs = [taken("j1", "a", 2000, 2010), taken("j2", "a", 3000, 3010)]
+    Peers.jobs = [
+      job("j1", :active, 2000, 2010, shot: "a"),
+      job("j2", :active, 3000, 3010, shot: "a"),
+    ]
     expect findings("tide --reel {each("reel1", "reel2")}") == [
       "Shots: a too short - reel1, reel2 1001..1040, 2000..2020 of A",
       "To order: a A extension of v1 10 2011..2020",
@@ -1079,7 +1079,7 @@ test "a shot that reels share is judged on all of them, so another reel's job is
 test "nor is a job for the plate that another reel uses" {
   with_servers(() => {
     start_film([clip(shot("a", "B"), 0, 10, 1009)], [clip(shot("a"), 0, 24, 1009)])
-    Peers.jobs = [taken("j1", "a", 1001, 1040)]
+    Peers.jobs = [job("j1", :active, 1001, 1040, shot: "a")]
     expect findings("tide --reel reel1")
       == ["Shots: a mixed plates - reel1, reel2 1001..1040 of A; 1001..1026 of B"]
   })
@@ -1177,7 +1177,7 @@ test "a nested sequence that becomes a reel wasn't one before, so its shot has m
 test "a shot that leaves for another reel has moved in both reports, and costs nothing" {
   with_servers(() => {
     start_film([clip(shot("a"), 0, 24, 1009)])
-    Peers.jobs = [taken("j1", "a", 1001, 1020)]
+    Peers.jobs = [job("j1", :active, 1001, 1020, shot: "a")]
     recut([], [clip(shot("a"), 0, 24, 1009)])
     expect findings("tide --reel reel1") == []
     expect added_rows("tide --reel {each("reel1", "reel2")}")
@@ -1367,7 +1367,8 @@ test "a reel that always fails is asked for four times" {
 test "every call to either server gets its fourth try, however long all the others have failed" {
   with_servers(() => {
     start_nesting(120)
-    Peers.jobs = List.filled_by(120, n => taken(Name("j{n}"), Name("s{n}"), 1001, 1020))
+    Peers.jobs =
+      List.filled_by(120, n => job(Name("j{n}"), :active, 1001, 1020, shot: Name("s{n}")))
     whole = run_command("tide").stdout
     every_call = Peers.asked.map(call => Text(last_part(call)))
     Peers.asked = []

@@ -1,10 +1,8 @@
-import ./cut { Clip, Shot }
-import ./samples { clip, film, job, shot, version }
+import ./cut { Clip }
+import ./samples { clip, film, job, shot, version, work_on_s }
 import ./work { ShotWork }
 
-fn report_on(clips: List<Clip>, work_on_s: ShotWork? = none) -> Report {
-  var work_by_shot = Map<Name, ShotWork>()
-  if work_on_s is some(known) { work_by_shot["S"] = known }
+fn report_on(clips: List<Clip>, work_by_shot: Map<Name, ShotWork> = Map()) -> Report {
   shots = review.of_film(film([("reel1", clips)]), work_by_shot, 1)
   Report { film: "tide", revision: "r1", reels: ["reel1"], spares: 1, shots }
 }
@@ -34,7 +32,7 @@ test "nor can a reel's" {
 test "a shot with mixed plates shows each plate, and why each job can be paused" {
   clips = [clip(shot("S", "B"), 0, 10, 11), clip(shot("S", "A"), 10, 10, 21)]
   jobs = [job("j1", :active, 10, 19, "A"), job("j2", :active, 10, 19, "C")]
-  expect report_on(clips, ShotWork { jobs: copy jobs }).to_text() == """
+  expect report_on(clips, work_on_s([], jobs)).to_text() == """
     tide, revision r1: 1 reel, 1 spare frame at each end
     1 mixed plates
 
@@ -51,10 +49,7 @@ test "a shot with mixed plates shows each plate, and why each job can be paused"
 }
 
 test "every version that should be replaced is named" {
-  clips = [
-    clip(:shot(Shot { id: "S", plate: "A", version: 1 }), 0, 10, 11),
-    clip(:shot(Shot { id: "S", plate: "A", version: 2 }), 10, 10, 21),
-  ]
-  found = report_on(clips, ShotWork { versions: [version(3, :approved, 0, 99)] })
+  clips = [clip(shot("S", version: 1), 0, 10, 11), clip(shot("S", version: 2), 10, 10, 21)]
+  found = report_on(clips, work_on_s([version(3, :approved, 0, 99)], []))
   expect found.to_text().ends_with("  S     v1, v2  v3\n")
 }

@@ -1,8 +1,4 @@
-import ./samples { clip, film, job, nested, shot, version }
-
-fn work_on_s(versions: [Version], jobs: [Job]) -> Map<Name, ShotWork> {
-  Map.of_pairs([(Name("S"), ShotWork { versions: copy versions, jobs: copy jobs })])
-}
+import ./samples { clip, film, job, nested, shot, version, work_on_s }
 
 test "every shot that either side knows is reviewed once, in order of name" {
   whole = film([
@@ -53,7 +49,7 @@ fn superseded_with(cut_in: VersionNumber?) -> List<VersionNumber> {
     version(6, :approved, 13, 99),
     version(7, :pending, 13, 99),
   ]
-  whole = film([("reel1", [clip(:shot(Shot { id: "S", plate: "A", version: cut_in }), 0, 10, 20)])])
+  whole = film([("reel1", [clip(shot("S", version: cut_in), 0, 10, 20)])])
   of_film(whole, work_on_s(versions, []), 8)[0].superseded
 }
 
@@ -71,8 +67,7 @@ test superseded_with {
 
 test "a shot that's used many times lists each reel and each superseded version once" {
   cut_in: [VersionNumber] = [2, 1, 2]
-  clips =
-    cut_in.map(number => clip(:shot(Shot { id: "S", plate: "A", version: number }), 0, 10, 20))
+  clips = cut_in.map(number => clip(shot("S", version: number), 0, 10, 20))
   whole = film([("reel2", copy clips), ("reel1", copy clips)])
   found = of_film(whole, work_on_s([version(3, :approved, 0, 99)], []), 8)[0]
   expect found.reels == ["reel2", "reel1"] and found.superseded == [1, 2]

@@ -3,10 +3,12 @@ import ./cut { Clip, Cut, Name, Nested, Shot, Source, VersionNumber }
 import ./frames { Frame, Frames, Span }
 import ./needs { Need }
 import ./timing { Length, Speed, Timing }
-import ./work { Job, JobState, Standing, Version }
+import ./work { Approval, Delivery, Job, JobState, ShotWork, Standing, Version }
 
-pub fn shot(id: Str, plate: Str = "A") -> Source {
-  :shot(Shot { id: Name(id), plate: Name(plate) })
+// ## The edit
+
+pub fn shot(id: Str, plate: Str = "A", version: VersionNumber? = none) -> Source {
+  :shot(Shot { id: Name(id), plate: Name(plate), version })
 }
 
 pub fn shot_within(id: Str, first: Frame, last: Frame) -> Source {
@@ -41,6 +43,26 @@ pub fn need(first: Frame, last: Frame, plate: Name = "A") -> Need {
   Need { shot: Shot { id: "S", plate }, reel: "reel1", span: Span { first, last } }
 }
 
+// ## The vendor's work
+
+pub fn delivery(
+  shot: Name,
+  version: VersionNumber,
+  first: Frame,
+  last: Frame,
+  plate: Name = "A",
+) -> Delivery {
+  Delivery { shot, version, plate, frames: [Span { first, last }] }
+}
+
+pub fn approval(id: Int, shot: Name = "S", version: VersionNumber = 1) -> Approval {
+  Approval { id, shot, version, decision: :approved }
+}
+
+pub fn rejection(id: Int, shot: Name = "S", version: VersionNumber = 1) -> Approval {
+  Approval { id, shot, version, decision: :rejected }
+}
+
 pub fn version(
   number: VersionNumber,
   standing: Standing,
@@ -51,8 +73,19 @@ pub fn version(
   Version { number, plate, frames: Frames.of([Span { first, last }]), standing }
 }
 
-pub fn job(id: Name, state: JobState, first: Frame, last: Frame, plate: Name = "A") -> Job {
-  Job { id, shot: "S", plate, frames: [Span { first, last }], state }
+pub fn job(
+  id: Name,
+  state: JobState,
+  first: Frame,
+  last: Frame,
+  plate: Name = "A",
+  shot: Name = "S",
+) -> Job {
+  Job { id, shot, plate, frames: [Span { first, last }], state }
+}
+
+pub fn work_on_s(versions: [Version], jobs: [Job]) -> Map<Name, ShotWork> {
+  Map.of_pairs([(Name("S"), ShotWork { versions: copy versions, jobs: copy jobs })])
 }
 
 // ## Generated films

@@ -1,40 +1,37 @@
-fn delivery(shot: Name, version: VersionNumber, last: frames.Frame = 1100) -> Delivery {
-  Delivery { shot, version, plate: "A", frames: [Span { first: 1001, last }] }
-}
-
-fn review(id: Int, decision: Decision, shot: Name = "S", version: VersionNumber = 1) -> Approval {
-  Approval { id, shot, version, decision }
-}
-
-fn job(state: JobState) -> Job {
-  Job { id: "j1", shot: "T", plate: "A", frames: [Span { first: 1, last: 9 }], state }
-}
+import ./samples { approval, delivery, job, rejection }
 
 test standing_after {
-  []                     => :pending
-  [review(1, :approved)] => :approved
-  [review(1, :approved), review(2, :rejected)] => :rejected
-  [review(2, :rejected), review(1, :approved)] => :rejected
-  [review(9, :approved), review(2, :rejected)] => :approved
-  [review(1, :approved), review(1, :rejected)] => :rejected
+  []                          => :pending
+  [approval(1)]               => :approved
+  [approval(1), rejection(2)] => :rejected
+  [rejection(2), approval(1)] => :rejected
+  [approval(9), rejection(2)] => :approved
+  [approval(1), rejection(1)] => :rejected
 }
 
 test "an approval counts for just its own shot and version" {
-  deliveries = [delivery("S", 1), delivery("T", 2), delivery("S", 2)]
-  shots = by_shot(deliveries, [review(1, :approved, "S", 2), review(2, :approved, "U", 1)], [])
+  deliveries = [
+    delivery("S", 1, 1001, 1100),
+    delivery("T", 2, 1001, 1100),
+    delivery("S", 2, 1001, 1100),
+  ]
+  shots = by_shot(deliveries, [approval(1, "S", 2), approval(2, "U", 1)], [])
   expect shots.keys() == ["S", "T"]
   expect shots["S"].versions.map(version => version.standing) == [:pending, :approved]
   expect shots["T"].versions.map(version => version.standing) == [:pending]
 }
 
 test "what's listed twice counts once" {
-  shots = by_shot([delivery("S", 1), delivery("S", 1)], [], [job(:active), job(:active)])
-  expect shots["S"].versions.size == 1 and shots["T"].jobs == [job(:active)]
+  v1 = delivery("S", 1, 1001, 1100)
+  j1 = job("j1", :active, 1, 9, shot: "T")
+  shots = by_shot([v1, v1], [], [j1, j1])
+  expect shots["S"].versions.size == 1 and shots["T"].jobs == [j1]
 }
 
 test "what's listed in two ways is refused" {
-  expect by_shot([delivery("S", 1), delivery("S", 1, 1200)], [], []) fails :delivery("S", 1)
-  expect by_shot([], [], [job(:active), job(:closed)]) fails :job("j1")
+  deliveries = [delivery("S", 1, 1001, 1100), delivery("S", 1, 1001, 1200)]
+  expect by_shot(deliveries, [], []) fails :delivery("S", 1)
+  expect by_shot([], [], [job("j1", :active, 1, 9), job("j1", :closed, 1, 9)]) fails :job("j1")
 }
 
 test "a job has to name its frames" {
