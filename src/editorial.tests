@@ -1,4 +1,8 @@
+import web { Http }
+import ./canned { fetch_from, refusal }
 import ./samples { Small, clip, nested, shot }
+
+with Http = web.FakeHttp {}
 
 fn revision_reply(reels: Str) -> web.SendResult {
   web.reply(200, `{"id":"r7","reels":` + reels + "}")
@@ -8,33 +12,21 @@ fn sequence_reply(id: Str, clips: [Clip], revision: Name = "r7") -> web.SendResu
   web.reply(200, json.encode(Sequence { id: Name(id), revision, clips: json.encode_raw(clips) }))
 }
 
-fn fetch_from(edit http: web.FakeHttp, wanted: Str = "latest") -> Cut {
-  api = web.Client { site: web.site("https://edit.example") }
-  with Http = edit http { fetch_cut(api, "tide", wanted) }
-}
-
-// The message that the user gets when the server gives these replies.
-fn refusal(replies: List<web.SendResult>, wanted: Str = "latest") -> Text {
-  var http = web.FakeHttp { replies }
-  _ = fetch_from(edit http, wanted) catch e { return e.operator_message() }
-  "no failure"
-}
+fn latest_cut(api: web.Client) -> Cut { fetch_cut(api, "tide", "latest") }
 
 test "each sequence is read once, from the revision that was the latest at the start" {
   scene = clip(nested("scene 4/b"), 0, 10, 0)
-  var http = web.FakeHttp {
-    replies: [
-      revision_reply(`["reel1","reel1"]`),
-      sequence_reply("reel1", [scene, scene]),
-      sequence_reply("scene 4/b", [clip(shot("S"), 0, 10, 1001)]),
-    ],
-  }
+  replies: List<web.SendResult> = [
+    revision_reply(`["reel1","reel1"]`),
+    sequence_reply("reel1", [scene, scene]),
+    sequence_reply("scene 4/b", [clip(shot("S"), 0, 10, 1001)]),
+  ]
 
-  whole = fetch_from(edit http)
+  whole = fetch_from(replies, latest_cut)
   expect whole.revision == "r7" and whole.reels == ["reel1"]
   expect whole.sequences["scene 4/b"] == [clip(shot("S"), 0, 10, 1001)]
-  expect http.sent.map(
-    request => request.url.trim_prefix("https://edit.example/films/tide/revisions/")
+  expect Http.sent.map(
+    request => request.url.trim_prefix("https://server.example/films/tide/revisions/")
   ) == ["latest", "r7/sequences/reel1", "r7/sequences/scene%204%2Fb"]
 }
 
@@ -51,17 +43,17 @@ test "nesting is followed to any depth, and a sequence that's met at two depths 
 
   replies.push(sequence_reply("s40", [clip(nested("logo"), 0, 1, 0)]))
 
-  var http = web.FakeHttp { replies }
-  expect fetch_from(edit http).sequences.size == 43
-  expect http.sent.size == 44
+  expect fetch_from(replies, latest_cut).sequences.size == 43
+  expect Http.sent.size == 44
 }
 
 test "an answer to some other question is refused" {
   one_reel = revision_reply(`["reel1"]`)
-  expect refusal([one_reel], "r6") == "asked for revision r6, and got r7"
-  expect refusal([one_reel, sequence_reply("reel1", [], "r8")])
+  expect refusal([one_reel], api => fetch_cut(api, "tide", "r6"))
+    == "asked for revision r6, and got r7"
+  expect refusal([one_reel, sequence_reply("reel1", [], "r8")], latest_cut)
     == "asked for sequence reel1 of r7, and got reel1 of r8"
-  expect refusal([one_reel, sequence_reply("reel2", [])])
+  expect refusal([one_reel, sequence_reply("reel2", [])], latest_cut)
     == "asked for sequence reel1 of r7, and got reel2 of r7"
 }
 
@@ -72,31 +64,35 @@ test "a reel that's missing or has no list of clips isn't taken to be empty" {
     web.reply(200, `{"id":"reel1","revision":"r7","clips":null}`),
     web.reply(200, `{"id":"reel1","revision":"r7","clips":[`),
   )
-  expect refusal([revision_reply(`["reel1"]`), reply]).starts_with("can't read sequence reel1: ")
+  expect refusal([revision_reply(`["reel1"]`), reply], latest_cut)
+    .starts_with("can't read sequence reel1: ")
 }
 
 test "a revision with no reels, or with a loop, is refused" {
-  expect refusal([revision_reply("[]")]) == "can't use revision r7: it has no reels"
-  expect refusal([
-    revision_reply(`["reel1"]`),
-    sequence_reply("reel1", [clip(nested("reel1"), 0, 1, 0)]),
-  ]) == "can't use revision r7: sequence reel1 is nested inside itself"
-  expect refusal([
-    revision_reply(`["reel1"]`),
-    sequence_reply("reel1", [clip(nested("scene"), 0, 1, 0)]),
-    sequence_reply("scene", [clip(nested("scene"), 0, 1, 0)]),
-  ]) == "can't use revision r7: sequence scene is nested inside itself"
+  expect refusal([revision_reply("[]")], latest_cut) == "can't use revision r7: it has no reels"
+  expect refusal(
+    [revision_reply(`["reel1"]`), sequence_reply("reel1", [clip(nested("reel1"), 0, 1, 0)])],
+    latest_cut,
+  ) == "can't use revision r7: sequence reel1 is nested inside itself"
+  expect refusal(
+    [
+      revision_reply(`["reel1"]`),
+      sequence_reply("reel1", [clip(nested("scene"), 0, 1, 0)]),
+      sequence_reply("scene", [clip(nested("scene"), 0, 1, 0)]),
+    ],
+    latest_cut,
+  ) == "can't use revision r7: sequence scene is nested inside itself"
 }
 
 test "a revision that's only called latest is refused, since it could change between reels" {
-  expect refusal([web.reply(200, `{"id":"latest","reels":["reel1"]}`)])
+  expect refusal([web.reply(200, `{"id":"latest","reels":["reel1"]}`)], latest_cut)
     == "the latest revision has no id of its own"
 }
 
 // What the user is told if the only reel has these clips.
 fn refusal_of_clips(clips: [Text]) -> Text {
   body = `{"id":"reel1","revision":"r7","clips":[` + clips.join(",") + "]}"
-  refusal([revision_reply(`["reel1"]`), web.reply(200, body)])
+  refusal([revision_reply(`["reel1"]`), web.reply(200, body)], latest_cut)
 }
 
 // Each of these has every field that README.md gives it, so any other is unknown.
@@ -162,11 +158,11 @@ type OddPieces = List<OddPiece> where 1 <= it.size <= 4
 
 test "a name is refused in plain words exactly when it can't be sent" (pieces: OddPieces) {
   name = pieces.map(at => odd_pieces[at]).join("")
-  var http = web.FakeHttp {}
-  with Http = edit http { _ = web.send("https://edit.example/sequences/{name}") }
+  _ = web.send("https://server.example/sequences/{name}")
+  is_unsendable = Http.sent.is_empty()
 
-  message = refusal([revision_reply("[{json.quote(name)}]"), sequence_reply(name, [])])
-  if http.sent.is_empty() {
+  message = refusal([revision_reply("[{json.quote(name)}]"), sequence_reply(name, [])], latest_cut)
+  if is_unsendable {
     expect message.starts_with("the name ") and message.ends_with(" can't be used for a sequence")
   } else {
     expect message == "no failure"
