@@ -224,8 +224,8 @@ test "the same speed in its right place makes the shot too short" {
     start_film([clip(shot("a"), 0, 24, 1009, 2)])
     deliver_approved(1, 1001, 1040)
     expect findings() == [
-      "Shots: a too short - reel1 993..1072 of A",
-      "To order: a A extension of v1 40 993..1000, 1041..1072",
+      "Shots: a | too short | - | reel1 | 993..1072 of A",
+      "To order: a | A | extension of v1 | 40 | 993..1000, 1041..1072",
     ]
   })
 }
@@ -242,7 +242,7 @@ test "unknown fields outside clips are ignored, from both servers" {
       Peers.rewrites.push((`{` + name, `{"note":` + note + "," + name))
     }
 
-    expect findings() == ["Shots: a ready v1 reel1 1001..1040 of A"]
+    expect findings() == ["Shots: a | ready | v1 | reel1 | 1001..1040 of A"]
   })
 }
 
@@ -257,7 +257,7 @@ test "a final that's cut in and too short is to be replaced by the usable versio
     (first, last) = each((1015, 1020), (1002, 1040))
     deliver_approved(2, first, last)
     expect findings()
-      == ["Shots: a ready v1 reel1 1001..1040 of A", "To update in the edit: a v2 v1"]
+      == ["Shots: a | ready | v1 | reel1 | 1001..1040 of A", "To update in the edit: a | v2 | v1"]
     expect run_command("tide --json").stdout
       .contains(`"usable_versions":[1],"superseded_versions":[2],`)
   })
@@ -267,7 +267,7 @@ test "work in progress that's cut in and too short is left alone" {
   with_servers(() => {
     start_with_v2_cut_in()
     Peers.deliveries.push(delivery("a", 2, 1015, 1020))
-    expect findings() == ["Shots: a ready v1 reel1 1001..1040 of A"]
+    expect findings() == ["Shots: a | ready | v1 | reel1 | 1001..1040 of A"]
   })
 }
 
@@ -288,8 +288,8 @@ test "spares that were never shot aren't needed, and work on them can be paused"
     start_at_head_of_plate()
     send_plate_frames(`{"first":0,"last":99}`)
     expect findings() == [
-      "Shots: a ready v1 reel1 0..31 of A",
-      "Can be paused: j1 a A -8..-1 the frames aren't in the cut",
+      "Shots: a | ready | v1 | reel1 | 0..31 of A",
+      "Can be paused: j1 | a | A | -8..-1 | the frames aren't in the cut",
     ]
   })
 }
@@ -299,8 +299,8 @@ test "without plate_frames, or with null, every spare is needed" {
     start_at_head_of_plate()
     if each(false, true) { send_plate_frames("null") }
     expect findings() == [
-      "Shots: a too short - reel1 -8..31 of A",
-      "Already on order: a A extension of v1 8 -8..-1",
+      "Shots: a | too short | - | reel1 | -8..31 of A",
+      "Already on order: a | A | extension of v1 | 8 | -8..-1",
     ]
   })
 }
@@ -332,8 +332,8 @@ test "a frame that's skipped past the end of the plate isn't ordered" {
   with_servers(() => {
     start_film([clip(shot_within("a", 1001, 1039), 0, 20, 1001, 2)])
     expect findings() == [
-      "Shots: a not delivered - reel1 1001..1039 of A",
-      "To order: a A new version 39 1001..1039",
+      "Shots: a | not delivered | - | reel1 | 1001..1039 of A",
+      "To order: a | A | new version | 39 | 1001..1039",
     ]
   })
 }
@@ -342,7 +342,7 @@ test "the plate's ends hold through nesting and retiming" {
   with_servers(() => {
     start_film([clip(nested("n"), 0, 5, 0, 2)])
     Peers.sequences["n"] = [clip(shot_within("a", 1001, 1100), 0, 10, 1012, -1)]
-    expect findings()[0] == "Shots: a not delivered - reel1 1001..1028 of A"
+    expect findings()[0] == "Shots: a | not delivered | - | reel1 | 1001..1028 of A"
   })
 }
 
@@ -351,7 +351,7 @@ test "each clip goes by its own plate_frames" {
     bounded = shot_within("a", 1001, 1030)
     (second, needed) = each((shot("a"), "1001..1037"), (bounded, "1001..1030"))
     start_film([clip(bounded, 0, 24, 1001)], [clip(second, 0, 10, 1020)])
-    expect findings()[0] == "Shots: a not delivered - reel1, reel2 {needed} of A"
+    expect findings()[0] == "Shots: a | not delivered | - | reel1, reel2 | {needed} of A"
   })
 }
 
@@ -362,9 +362,9 @@ test "an open extension of a rejected version counts toward the new version" {
     Peers.jobs = [job("j1", :active, 1031, 1040, shot: "a")]
     Peers.approvals.push(rejection(2, "a", 1))
     expect findings() == [
-      "Shots: a rejected - reel1 1001..1040 of A",
-      "To order: a A new version 30 1001..1030",
-      "Already on order: a A new version 10 1031..1040",
+      "Shots: a | rejected | - | reel1 | 1001..1040 of A",
+      "To order: a | A | new version | 30 | 1001..1030",
+      "Already on order: a | A | new version | 10 | 1031..1040",
     ]
   })
 }
@@ -374,15 +374,15 @@ test "a version that has no needed frame isn't extended" {
     start_film([clip(shot("a"), 0, 24, 1009)])
     deliver_approved(1, 1, 40)
     if each(false, true) { Peers.deliveries[0].frames = [] }
-    too_short = "Shots: a too short - reel1 1001..1040 of A"
-    expect findings() == [too_short, "To order: a A new version 40 1001..1040"]
+    too_short = "Shots: a | too short | - | reel1 | 1001..1040 of A"
+    expect findings() == [too_short, "To order: a | A | new version | 40 | 1001..1040"]
     expect run_command("tide --json").stdout.contains(`"base_version":null`)
 
     Peers.jobs = [job("j1", :active, 1001, 1020, shot: "a")]
     expect findings() == [
       too_short,
-      "To order: a A new version 20 1021..1040",
-      "Already on order: a A new version 20 1001..1020",
+      "To order: a | A | new version | 20 | 1021..1040",
+      "Already on order: a | A | new version | 20 | 1001..1020",
     ]
   })
 }
@@ -391,7 +391,7 @@ test "a version that has one needed frame is extended" {
   with_servers(() => {
     start_film([clip(shot("a"), 0, 24, 1009)])
     deliver_approved(1, 1, 1001)
-    expect findings()[1..] == ["To order: a A extension of v1 39 1002..1040"]
+    expect findings()[1..] == ["To order: a | A | extension of v1 | 39 | 1002..1040"]
   })
 }
 
@@ -401,7 +401,7 @@ test "a number from 1,000 up has a comma in the title, but not in a table" {
     Peers.reels["r7"] = ["reel1"]
     expect run_command("tide --spares 1000").stdout.lines()[0]
       == "tide, revision r7: 1 reel, 1,000 spare frames at each end"
-    expect findings("tide --spares 1000")[1..] == ["To order: a A new version 2024 9..2032"]
+    expect findings("tide --spares 1000")[1..] == ["To order: a | A | new version | 2024 | 9..2032"]
   })
 }
 
@@ -411,7 +411,7 @@ test "an answer over 16 MB stops the run, and isn't asked for again" {
     (letters, fits) = each((15_000_000, true), (17_000_000, false))
     Peers.rewrites = [(`{"id":"reel1",`, `{"id":"reel1","note":"` + "x".repeat(letters) + `",`)]
     if fits {
-      expect findings().has("To order: a A new version 40 1001..1040")
+      expect findings().has("To order: a | A | new version | 40 | 1001..1040")
     } else {
       expect complaint().contains("cutcheck: can't read sequence reel1: the response was too large")
     }
@@ -485,7 +485,7 @@ test "a moved shot has no cost, and its order isn't new" {
     start_film([clip(shot("a"), 0, 24, 1009)])
     recut([], [clip(nested("n"), 0, 24, 0)])
     Peers.sequences["n"] = [clip(shot("a"), 0, 24, 1009)]
-    expect findings().has("To order: a A new version 40 1001..1040")
+    expect findings().has("To order: a | A | new version | 40 | 1001..1040")
     expect added_text() == """
 
       Changes since r1
@@ -512,8 +512,8 @@ test "a gain that's already in a job isn't a new order" {
     extend_ready_shot()
     Peers.jobs = [job("j1", :active, 1041, 1043, shot: "a")]
     expect added_rows() == [
-      "a | extended | reel1 | reel1 | 1041..1044 of A | -",
-      "a | ready | too short | v1 | 1044 | - | -",
+      "Changes since r1: a | extended | reel1 | reel1 | 1041..1044 of A | -",
+      "What the changes cost: a | ready | too short | v1 | 1044 | - | -",
       "1 changed shot, 1 new frame to order",
     ]
   })
@@ -524,8 +524,8 @@ test "a shot that's extended past its spares plays with nothing" {
     start_with_ready_shot()
     recut([clip(shot("a"), 0, 36, 1009)])
     expect added_rows() == [
-      "a | extended | reel1 | reel1 | 1041..1052 of A | -",
-      "a | ready | too short | - | 1041..1052 | - | -",
+      "Changes since r1: a | extended | reel1 | reel1 | 1041..1052 of A | -",
+      "What the changes cost: a | ready | too short | - | 1041..1052 | - | -",
       "1 changed shot, 12 new frames to order",
     ]
   })
@@ -534,8 +534,8 @@ test "a shot that's extended past its spares plays with nothing" {
 test "one shot is omitted and another added, even if the vendor has heard of neither" {
   with_servers(() => {
     (is_known, omitted_cost) = each(
-      (true, "a | ready | unneeded | - | - | j1 | -"),
-      (false, "a | not delivered | unneeded | - | - | - | -"),
+      (true, "What the changes cost: a | ready | unneeded | - | - | j1 | -"),
+      (false, "What the changes cost: a | not delivered | unneeded | - | - | - | -"),
     )
     start_film([clip(shot("a"), 0, 24, 1009)])
     if is_known {
@@ -547,12 +547,12 @@ test "one shot is omitted and another added, even if the vendor has heard of nei
     }
 
     recut([clip(shot("b", "B"), 0, 10, 1009)])
-    expect findings().any(row => row.starts_with("Shots: a ")) == is_known
+    expect findings().any(row => row.starts_with("Shots: a | ")) == is_known
     expect added_rows() == [
-      "a | omitted | reel1 | - | - | 1001..1040 of A",
-      "b | added | - | reel1 | 1001..1026 of B | -",
+      "Changes since r1: a | omitted | reel1 | - | - | 1001..1040 of A",
+      "Changes since r1: b | added | - | reel1 | 1001..1026 of B | -",
       omitted_cost,
-      "b | unneeded | not delivered | - | 1001..1026 | - | -",
+      "What the changes cost: b | unneeded | not delivered | - | 1001..1026 | - | -",
       "2 changed shots, 26 new frames to order",
     ]
   })
@@ -566,8 +566,8 @@ test "a replated shot's whole order is new, even if it had that plate among othe
     if had_both { Peers.sequences["reel1"].push(from_b) }
     recut([from_b])
     expect added_rows() == [
-      "a | replated | reel1 | reel1 | {gained} | 1001..1040 of A",
-      "a | {was} | outdated | - | 1001..1040 | - | -",
+      "Changes since r1: a | replated | reel1 | reel1 | {gained} | 1001..1040 of A",
+      "What the changes cost: a | {was} | outdated | - | 1001..1040 | - | -",
       "1 changed shot, 40 new frames to order",
     ]
   })
@@ -579,10 +579,10 @@ test "a paused job is to resume only once its shot's plates are no longer mixed"
     Peers.jobs = [job("j1", :paused, 1001, 1040, shot: "a")]
     recut([clip(shot("a"), 0, 24, 1009)])
     expect findings("tide --revision r1")
-      == ["Shots: a mixed plates - reel1 1001..1040 of A; 1001..1026 of B"]
+      == ["Shots: a | mixed plates | - | reel1 | 1001..1040 of A; 1001..1026 of B"]
     expect added_rows() == [
-      "a | replated | reel1 | reel1 | - | 1001..1026 of B",
-      "a | mixed plates | not delivered | - | - | - | j1",
+      "Changes since r1: a | replated | reel1 | reel1 | - | 1001..1026 of B",
+      "What the changes cost: a | mixed plates | not delivered | - | - | - | j1",
       "1 changed shot, 0 new frames to order",
     ]
   })
@@ -593,11 +593,11 @@ test "a trim makes a new order if another version is now the one to extend" {
     start_film([clip(shot("a"), 0, 44, 1009)])
     deliver_approved(1, 1001, 1030)
     deliver_approved(2, 1011, 1060)
-    expect findings().has("To order: a A extension of v2 10 1001..1010")
+    expect findings().has("To order: a | A | extension of v2 | 10 | 1001..1010")
     recut([clip(shot("a"), 0, 19, 1009)])
     expect added_rows() == [
-      "a | trimmed | reel1 | reel1 | - | 1036..1060 of A",
-      "a | too short | too short | v1 | 1031..1035 | - | -",
+      "Changes since r1: a | trimmed | reel1 | reel1 | - | 1036..1060 of A",
+      "What the changes cost: a | too short | too short | v1 | 1031..1035 | - | -",
       "1 changed shot, 5 new frames to order",
     ]
   })
@@ -612,13 +612,13 @@ test "a change inside a nested sequence is found, with the same spares for both 
     recut([clip(nested("n"), 0, 24, 0)])
     Peers.sequences["n"] = [clip(shot("a"), 0, 100, 1021)]
     expect added_rows() == [
-      "a | recut | reel1 | reel1 | 1041..1052 of A | 1001..1012 of A",
-      "a | ready | too short | - | 1047..1052 | - | j3",
+      "Changes since r1: a | recut | reel1 | reel1 | 1041..1052 of A | 1001..1012 of A",
+      "What the changes cost: a | ready | too short | - | 1047..1052 | - | j3",
       "1 changed shot, 6 new frames to order",
     ]
     expect added_rows("tide --spares 0") == [
-      "a | recut | reel1 | reel1 | 1033..1044 of A | 1009..1020 of A",
-      "a | ready | too short | - | - | - | j3",
+      "Changes since r1: a | recut | reel1 | reel1 | 1033..1044 of A | 1009..1020 of A",
+      "What the changes cost: a | ready | too short | - | - | - | j3",
       "1 changed shot, 0 new frames to order",
     ]
   })
@@ -634,9 +634,9 @@ test "a cell may have several reels, plates or jobs, and a moved shot is only in
     ]
     recut([], [clip(shot("b"), 0, 10, 1009)])
     expect added_rows() == [
-      "a | omitted | reel1, reel2 | - | - | 1001..1040 of A; 1001..1026 of B",
-      "b | moved | reel1 | reel2 | - | -",
-      "a | mixed plates | unneeded | - | - | j1, j2 | -",
+      "Changes since r1: a | omitted | reel1, reel2 | - | - | 1001..1040 of A; 1001..1026 of B",
+      "Changes since r1: b | moved | reel1 | reel2 | - | -",
+      "What the changes cost: a | mixed plates | unneeded | - | - | j1, j2 | -",
       "2 changed shots, 0 new frames to order",
     ]
   })
@@ -646,8 +646,8 @@ test "--since may name a later revision, or the one being checked" {
   with_servers(() => {
     extend_ready_shot()
     expect added_rows("tide --revision r1", "r2") == [
-      "a | trimmed | reel1 | reel1 | - | 1041..1044 of A",
-      "a | too short | ready | v1 | - | - | -",
+      "Changes since r2: a | trimmed | reel1 | reel1 | - | 1041..1044 of A",
+      "What the changes cost: a | too short | ready | v1 | - | - | -",
       "1 changed shot, 0 new frames to order",
     ]
     expect added_text("tide", "r2") == "\nNo changes since r2\n"
@@ -779,8 +779,10 @@ test "a reel has the shots that are nested in it, but not those outside the part
     start_three_reels()
     if each(false, true) { Peers.sequences["n"].push(clip(shot("a"), 10, 28, 1009)) }
     expect run_command("tide --reel reel2").stdout.lines()[1] == "1 ready"
-    expect findings("tide --reel reel2")
-      == ["Shots: b ready v2, v1 reel2 1001..1026 of B", "To update in the edit: b v1 v2"]
+    expect findings("tide --reel reel2") == [
+      "Shots: b | ready | v2, v1 | reel2 | 1001..1026 of B",
+      "To update in the edit: b | v1 | v2",
+    ]
   })
 }
 
@@ -814,16 +816,16 @@ test "a paused job is to resume only in the report on its shot's reel" {
   with_servers(() => {
     start_three_reels()
     Peers.jobs.push(job("j3", :paused, 1041, 1042, shot: "a"))
-    pause = "Can be paused: j1 a A 2000..2010 the frames aren't in the cut"
+    pause = "Can be paused: j1 | a | A | 2000..2010 | the frames aren't in the cut"
     expect findings("tide --reel reel1") == [
-      "Shots: a too short - reel1 1001..1044 of A",
-      "To order: a A extension of v1 2 1043..1044",
-      "Already on order: a A extension of v1 2 1041..1042",
-      "To resume: j3 a A 1041..1042",
+      "Shots: a | too short | - | reel1 | 1001..1044 of A",
+      "To order: a | A | extension of v1 | 2 | 1043..1044",
+      "Already on order: a | A | extension of v1 | 2 | 1041..1042",
+      "To resume: j3 | a | A | 1041..1042",
       pause,
     ]
     expect findings("tide --reel reel1 --spares 0")
-      == ["Shots: a ready v1 reel1 1009..1036 of A", pause]
+      == ["Shots: a | ready | v1 | reel1 | 1009..1036 of A", pause]
     expect findings("tide --reel reel2").all(row => not row.contains("j3"))
   })
 }
@@ -837,10 +839,10 @@ test "a shot that reels share is judged on all of them, so another reel's job is
       job("j2", :active, 3000, 3010, shot: "a"),
     ]
     expect findings("tide --reel {each("reel1", "reel2")}") == [
-      "Shots: a too short - reel1, reel2 1001..1040, 2000..2020 of A",
-      "To order: a A extension of v1 10 2011..2020",
-      "Already on order: a A extension of v1 11 2000..2010",
-      "Can be paused: j2 a A 3000..3010 the frames aren't in the cut",
+      "Shots: a | too short | - | reel1, reel2 | 1001..1040, 2000..2020 of A",
+      "To order: a | A | extension of v1 | 10 | 2011..2020",
+      "Already on order: a | A | extension of v1 | 11 | 2000..2010",
+      "Can be paused: j2 | a | A | 3000..3010 | the frames aren't in the cut",
     ]
   })
 }
@@ -850,7 +852,7 @@ test "nor is a job for the plate that another reel uses" {
     start_film([clip(shot("a", "B"), 0, 10, 1009)], [clip(shot("a"), 0, 24, 1009)])
     Peers.jobs = [job("j1", :active, 1001, 1040, shot: "a")]
     expect findings("tide --reel reel1")
-      == ["Shots: a mixed plates - reel1, reel2 1001..1040 of A; 1001..1026 of B"]
+      == ["Shots: a | mixed plates | - | reel1, reel2 | 1001..1040 of A; 1001..1026 of B"]
   })
 }
 
@@ -859,8 +861,8 @@ test "a reel that's nested in another uses its shots too, and is judged on both"
     start_with_ready_shot()
     Peers.sequences["reel2"] = [clip(nested("reel1"), 0, 12, 0, 2)]
     expect findings(each("tide", "tide --reel reel1")) == [
-      "Shots: a too short - reel1, reel2 993..1048 of A",
-      "To order: a A extension of v1 16 993..1000, 1041..1048",
+      "Shots: a | too short | - | reel1, reel2 | 993..1048 of A",
+      "To order: a | A | extension of v1 | 16 | 993..1000, 1041..1048",
     ]
   })
 }
@@ -900,15 +902,15 @@ test "with --since, the changes are those of the shots that the reel uses in eit
     Peers.earlier["r1"]["n"] = [clip(Peers.sequences["n"][0].source, 0, 12, 1009)]
 
     expect added_rows("tide --reel reel1") == [
-      "a | extended | reel1 | reel1 | 1041..1044 of A | -",
-      "c | omitted | reel1 | - | - | 1001..1026 of C",
-      "a | ready | too short | v1 | 1041..1044 | - | -",
-      "c | not delivered | unneeded | - | - | - | -",
+      "Changes since r1: a | extended | reel1 | reel1 | 1041..1044 of A | -",
+      "Changes since r1: c | omitted | reel1 | - | - | 1001..1026 of C",
+      "What the changes cost: a | ready | too short | v1 | 1041..1044 | - | -",
+      "What the changes cost: c | not delivered | unneeded | - | - | - | -",
       "2 changed shots, 4 new frames to order",
     ]
     expect added_rows("tide --reel reel2") == [
-      "b | trimmed | reel2 | reel2 | - | 1027..1028 of B",
-      "b | too short | ready | v2 | - | - | -",
+      "Changes since r1: b | trimmed | reel2 | reel2 | - | 1027..1028 of B",
+      "What the changes cost: b | too short | ready | v2 | - | - | -",
       "1 changed shot, 0 new frames to order",
     ]
     expect added_text("tide --reel reel3") == "\nNo changes since r1\n"
@@ -922,8 +924,8 @@ test "the other revision needn't have the reel, but the one being checked must" 
     Peers.earlier["r1"] = Map.of_pairs([("reel1", Peers.sequences["reel1"])])
 
     expect added_rows("tide --reel reel2") == [
-      "b | added | - | reel2 | 1001..1026 of B | -",
-      "b | unneeded | ready | v2 | - | - | -",
+      "Changes since r1: b | added | - | reel2 | 1001..1026 of B | -",
+      "What the changes cost: b | unneeded | ready | v2 | - | - | -",
       "1 changed shot, 0 new frames to order",
     ]
     expect complaint("tide --reel reel2 --revision r1" + each("", " --since r2"))
@@ -936,8 +938,10 @@ test "a nested sequence that becomes a reel wasn't one before, so its shot has m
     start_film([clip(nested("reel2"), 0, 24, 0)], [clip(shot("a"), 0, 24, 1009)])
     Peers.reels["r1"] = ["reel1"]
     recut([], [clip(shot("a"), 0, 24, 1009)])
-    expect added_rows("tide --reel reel2")
-      == ["a | moved | reel1 | reel2 | - | -", "1 changed shot, 0 new frames to order"]
+    expect added_rows("tide --reel reel2") == [
+      "Changes since r1: a | moved | reel1 | reel2 | - | -",
+      "1 changed shot, 0 new frames to order",
+    ]
     expect complaint("tide --revision r1 --reel reel2")
       == "cutcheck: revision r1 has no reel called reel2\n"
   })
@@ -949,8 +953,10 @@ test "a shot that leaves for another reel has moved in both reports, and costs n
     Peers.jobs = [job("j1", :active, 1001, 1020, shot: "a")]
     recut([], [clip(shot("a"), 0, 24, 1009)])
     expect findings("tide --reel reel1") == []
-    expect added_rows("tide --reel {each("reel1", "reel2")}")
-      == ["a | moved | reel1 | reel2 | - | -", "1 changed shot, 0 new frames to order"]
+    expect added_rows("tide --reel {each("reel1", "reel2")}") == [
+      "Changes since r1: a | moved | reel1 | reel2 | - | -",
+      "1 changed shot, 0 new frames to order",
+    ]
   })
 }
 
@@ -959,8 +965,8 @@ test "a shot that reels share is listed as changed, even if the change is in the
     start_with_ready_shot()
     recut([clip(shot("a"), 0, 24, 1009)], [clip(shot("a"), 0, 28, 1009)])
     expect added_rows("tide --reel reel1") == [
-      "a | extended | reel1 | reel1, reel2 | 1041..1044 of A | -",
-      "a | ready | too short | v1 | 1041..1044 | - | -",
+      "Changes since r1: a | extended | reel1 | reel1, reel2 | 1041..1044 of A | -",
+      "What the changes cost: a | ready | too short | v1 | 1041..1044 | - | -",
       "1 changed shot, 4 new frames to order",
     ]
   })
@@ -993,8 +999,8 @@ test "plates that differ only in an accent are two plates" {
   with_servers(() => {
     start_with_plates("pré", "prè")
     expect findings() == [
-      "Shots: a outdated - reel1 1001..1040 of pré",
-      "To order: a pré new version 40 1001..1040",
+      "Shots: a | outdated | - | reel1 | 1001..1040 of pré",
+      "To order: a | pré | new version | 40 | 1001..1040",
     ]
   })
 }
@@ -1002,7 +1008,7 @@ test "plates that differ only in an accent are two plates" {
 test "a whole surrogate pair isn't damage" {
   with_servers(() => {
     start_with_plates(`pr\ud83c\udfac`, each(`pr\ud83c\udfac`, "pr\u{1f3ac}"))
-    expect findings() == ["Shots: a ready v1 reel1 1001..1040 of pr\u{1f3ac}"]
+    expect findings() == ["Shots: a | ready | v1 | reel1 | 1001..1040 of pr\u{1f3ac}"]
   })
 }
 
@@ -1037,7 +1043,7 @@ test "two names match only if they're the same, and are refused only if one is d
     start_with_plates(escaped(in_edit), escaped(at_vendor))
     if is_intact(in_edit) and is_intact(at_vendor) {
       status = if in_edit == at_vendor { "ready" } else { "outdated" }
-      expect findings()[0].starts_with("Shots: a {status} ")
+      expect findings()[0].starts_with("Shots: a | {status} | ")
     } else {
       expect complaint().contains("the name is damaged")
     }
@@ -1076,7 +1082,7 @@ test "a cursor with half a surrogate pair is sent back with U+FFFD in its place"
     last_page = `{"items":` + json.encode(Peers.deliveries) + `,"next":null}`
     Peers.refusals["deliveries"] = [FakeResponse { body: `{"items":[],"next":"c\udce9"}` }]
     Peers.refusals["deliveries c\u{fffd}"] = [FakeResponse { body: last_page }]
-    expect findings() == ["Shots: a ready v1 reel1 1001..1040 of A"]
+    expect findings() == ["Shots: a | ready | v1 | reel1 | 1001..1040 of A"]
     expect times_asked("deliveries c\u{fffd}") == 1
   })
 }
@@ -1154,7 +1160,7 @@ test "a 429 that asks for a wait doesn't use up a try" {
     call = each("reel1", "jobs")
     Peers.refusals[call] = List.filled(5, busy_for(1))
     started = Clock.monotonic()
-    expect findings().has("To order: a A new version 40 1001..1040")
+    expect findings().has("To order: a | A | new version | 40 | 1001..1040")
     expect Clock.monotonic() - started >= 5s and times_asked(call) == 6
   })
 }
@@ -1177,7 +1183,7 @@ test "a 429 doesn't use up a try if its Retry-After is a date that's ahead" {
     // Each answer is asked for at the date in the one before, so its own is two seconds ahead.
     Peers.refusals["reel1"] =
       List.filled_by(5, n => busy(time.format_http(Clock.now() + 2s * (n + 1))))
-    expect findings().has("To order: a A new version 40 1001..1040")
+    expect findings().has("To order: a | A | new version | 40 | 1001..1040")
     expect times_asked("reel1") == 6
   })
 }

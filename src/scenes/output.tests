@@ -1,14 +1,29 @@
 // Helpers that run the command, and read what it prints.
 import server/scenarios { run_command }
 
-// Each row of the report, after its section's title, with one space between columns.
+// Each row of each table, after the table's title and with a bar between cells. A line that stands
+// alone, as the totals do, is left as it is.
+fn rows_of(sections: Str) -> List<Text> {
+  var rows = List<Text>()
+  for section in sections.trim().split_text("\n\n") {
+    match section.lines() {
+      [] => {}
+      [line] => rows.push(line)
+      lines => for line in lines[2..] {
+        cells = line.split_text("  ").filter(cell => cell != "").map(cell => cell.trim())
+        rows.push("{lines[0]}: {cells.join(" | ")}")
+      }
+    }
+  }
+
+  rows
+}
+
+// The rows of the report, below its title and its tally.
 pub fn findings(command: Str = "tide") -> List<Text> {
   run = run_command(command)
   expect run.exit_code == 0
-  run.stdout.split_text("\n\n").list()[1..].flat_map(section => {
-    lines = section.lines()
-    lines[2..].map(row => "{lines[0]}: {row.words().list().join(" ")}")
-  })
+  rows_of(run.stdout.cut_text("\n\n").1 else "")
 }
 
 // What a run says as it fails, with no report.
@@ -26,12 +41,6 @@ pub fn added_text(command: Str = "tide", since: Str = "r1") -> Text {
   run.stdout[usual.stdout.size..]
 }
 
-// The rows of the tables that it adds, with a bar between cells, and then the totals.
 pub fn added_rows(command: Str = "tide", since: Str = "r1") -> List<Text> {
-  added_text(command, since).trim().split_text("\n\n").list().flat_map(section => {
-    lines = section.lines()
-    lines[if lines.size == 1 { 0 } else { 2 }..].map(
-      row => row.split_text("  ").filter(cell => cell != "").map(cell => cell.trim()).join(" | ")
-    )
-  })
+  rows_of(added_text(command, since))
 }
