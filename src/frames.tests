@@ -30,7 +30,7 @@ fn numbers_between(ends: Ends) -> Set<Int> {
   numbers
 }
 
-test "agrees with plain sets of numbers" (left: Ends, right: Ends) {
+test "sets of frames agree with plain sets of numbers" (left: Ends, right: Ends) {
   a = frames_between(left)
   b = frames_between(right)
   difference = numbers_between(left).difference(numbers_between(right))

@@ -7,7 +7,7 @@ import server/scenarios {
 }
 import ./cut { Clip }
 import ./samples { approval, clip, delivery, job, nested, rejection, shot, shot_within }
-import ./scenes/films { deliver_approved, recut, start_film, start_with_ready_shot }
+import ./scenes/films { deliver_approved, recut, start_film, start_with_ready_shot, usual_clip }
 import ./scenes/output { added_rows, added_text, complaint, findings }
 import ./scenes/servers { busy, busy_for, full_report, last_part, sample_servers, times_asked }
 
@@ -26,13 +26,13 @@ pub fn with_servers(story: fn()) {
 
 // ## Tests
 
-test "it reports usable versions, frames to order and work to pause" {
+test "the report has the usable versions, frames to order and work to pause" {
   with_servers(() => {
     expect run_command(each("tide", "tide --revision r7")) == CommandResult { stdout: full_report }
   })
 }
 
-test "--json has the same findings" {
+test "--json has the same findings as the text" {
   with_servers(() => {
     run = run_command("tide --json")
     expect run.stdout.starts_with(
@@ -204,8 +204,7 @@ test "moving shots to another reel creates no order" {
 
 test "a speed that's misspelled or misplaced stops the run" {
   with_servers(() => {
-    start_film([clip(shot("a"), 0, 24, 1009)])
-    deliver_approved(1, 1001, 1040)
+    start_with_ready_shot()
     (neighbor, name, path) = each(
       (`"at"`, `"Speed"`, "clips[0].timing.Speed"),
       (`"timing"`, `"speed"`, "clips[0].speed"),
@@ -219,7 +218,7 @@ test "a speed that's misspelled or misplaced stops the run" {
   })
 }
 
-test "the same speed in its right place makes the shot too short" {
+test "double speed makes a shot too short if its version was made for normal speed" {
   with_servers(() => {
     start_film([clip(shot("a"), 0, 24, 1009, 2)])
     deliver_approved(1, 1001, 1040)
@@ -232,8 +231,7 @@ test "the same speed in its right place makes the shot too short" {
 
 test "unknown fields outside clips are ignored, from both servers" {
   with_servers(() => {
-    start_film([clip(shot("a"), 0, 24, 1009)])
-    deliver_approved(1, 1001, 1040)
+    start_with_ready_shot()
     Peers.jobs = [job("j1", :closed, 1001, 1040, shot: "a")]
     note = each(`"x"`, `"x\udce9"`)
 
@@ -357,7 +355,7 @@ test "each clip goes by its own plate_frames" {
 
 test "an open extension of a rejected version counts toward the new version" {
   with_servers(() => {
-    start_film([clip(shot("a"), 0, 24, 1009)])
+    start_film([usual_clip])
     deliver_approved(1, 1001, 1030)
     Peers.jobs = [job("j1", :active, 1031, 1040, shot: "a")]
     Peers.approvals.push(rejection(2, "a", 1))
@@ -371,7 +369,7 @@ test "an open extension of a rejected version counts toward the new version" {
 
 test "a version that has no needed frame isn't extended" {
   with_servers(() => {
-    start_film([clip(shot("a"), 0, 24, 1009)])
+    start_film([usual_clip])
     deliver_approved(1, 1, 40)
     if each(false, true) { Peers.deliveries[0].frames = [] }
     too_short = "Shots: a | too short | - | reel1 | 1001..1040 of A"
@@ -389,7 +387,7 @@ test "a version that has no needed frame isn't extended" {
 
 test "a version that has one needed frame is extended" {
   with_servers(() => {
-    start_film([clip(shot("a"), 0, 24, 1009)])
+    start_film([usual_clip])
     deliver_approved(1, 1, 1001)
     expect findings()[1..] == ["To order: a | A | extension of v1 | 39 | 1002..1040"]
   })
@@ -397,7 +395,7 @@ test "a version that has one needed frame is extended" {
 
 test "a number from 1,000 up has a comma in the title, but not in a table" {
   with_servers(() => {
-    start_film([clip(shot("a"), 0, 24, 1009)])
+    start_film([usual_clip])
     Peers.reels["r7"] = ["reel1"]
     expect run_command("tide --spares 1000").stdout.lines()[0]
       == "tide, revision r7: 1 reel, 1,000 spare frames at each end"
@@ -407,7 +405,7 @@ test "a number from 1,000 up has a comma in the title, but not in a table" {
 
 test "an answer over 16 MB stops the run, and isn't asked for again" {
   with_servers(() => {
-    start_film([clip(shot("a"), 0, 24, 1009)])
+    start_film([usual_clip])
     (letters, fits) = each((15_000_000, true), (17_000_000, false))
     Peers.rewrites = [(`{"id":"reel1",`, `{"id":"reel1","note":"` + "x".repeat(letters) + `",`)]
     if fits {
@@ -456,7 +454,7 @@ fn changes_json() -> Text {
   printed[start.size..].trim_suffix("}\n")
 }
 
-test "--json has the same changes" {
+test "--json has the same changes as the text" {
   with_servers(() => {
     extend_ready_shot()
     expect changes_json()
@@ -482,9 +480,9 @@ test "a change has every field, even those that are empty" {
 
 test "a moved shot has no cost, and its order isn't new" {
   with_servers(() => {
-    start_film([clip(shot("a"), 0, 24, 1009)])
+    start_film([usual_clip])
     recut([], [clip(nested("n"), 0, 24, 0)])
-    Peers.sequences["n"] = [clip(shot("a"), 0, 24, 1009)]
+    Peers.sequences["n"] = [usual_clip]
     expect findings().has("To order: a | A | new version | 40 | 1001..1040")
     expect added_text() == """
 
@@ -537,7 +535,7 @@ test "one shot is omitted and another added, even if the vendor has heard of nei
       (true, "What the changes cost: a | ready | unneeded | - | - | j1 | -"),
       (false, "What the changes cost: a | not delivered | unneeded | - | - | - | -"),
     )
-    start_film([clip(shot("a"), 0, 24, 1009)])
+    start_film([usual_clip])
     if is_known {
       deliver_approved(1, 1001, 1040)
       Peers.jobs = [
@@ -575,9 +573,9 @@ test "a replated shot's whole order is new, even if it had that plate among othe
 
 test "a paused job is to resume only once its shot's plates are no longer mixed" {
   with_servers(() => {
-    start_film([clip(shot("a"), 0, 24, 1009), clip(shot("a", "B"), 24, 10, 1009)])
+    start_film([usual_clip, clip(shot("a", "B"), 24, 10, 1009)])
     Peers.jobs = [job("j1", :paused, 1001, 1040, shot: "a")]
-    recut([clip(shot("a"), 0, 24, 1009)])
+    recut([usual_clip])
     expect findings("tide --revision r1")
       == ["Shots: a | mixed plates | - | reel1 | 1001..1040 of A; 1001..1026 of B"]
     expect added_rows() == [
@@ -626,7 +624,7 @@ test "a change inside a nested sequence is found, with the same spares for both 
 
 test "a cell may have several reels, plates or jobs, and a moved shot is only in the first table" {
   with_servers(() => {
-    both = [clip(shot("a", "B"), 0, 10, 1009), clip(shot("a"), 0, 24, 1009)]
+    both = [clip(shot("a", "B"), 0, 10, 1009), usual_clip]
     start_film([both[0], clip(shot("b"), 0, 10, 1009)], [both[1]])
     Peers.jobs = [
       job("j1", :active, 1001, 1010, shot: "a"),
@@ -664,7 +662,7 @@ test "each page of the vendor's lists is asked for once" {
   })
 }
 
-test "if the other revision can't be read or used, there's no report, and it's named" {
+test "if --since's revision can't be read or used, it's named, and there's no report" {
   with_servers(() => {
     extend_ready_shot()
     fault = each("no revision", "no reel", "misspelled speed", "too fast")
@@ -691,7 +689,7 @@ test "if the other revision can't be read or used, there's no report, and it's n
   })
 }
 
-test "it's named too if the fault is in both revisions, or in the vendor's lists" {
+test "--since's revision is named if the fault is in both revisions, or in the vendor's lists" {
   with_servers(() => {
     extend_ready_shot()
     (from, to, cause) = each(
@@ -847,9 +845,9 @@ test "a shot that reels share is judged on all of them, so another reel's job is
   })
 }
 
-test "nor is a job for the plate that another reel uses" {
+test "a reel's report doesn't pause a job for the plate that another reel uses" {
   with_servers(() => {
-    start_film([clip(shot("a", "B"), 0, 10, 1009)], [clip(shot("a"), 0, 24, 1009)])
+    start_film([clip(shot("a", "B"), 0, 10, 1009)], [usual_clip])
     Peers.jobs = [job("j1", :active, 1001, 1040, shot: "a")]
     expect findings("tide --reel reel1")
       == ["Shots: a | mixed plates | - | reel1, reel2 | 1001..1040 of A; 1001..1026 of B"]
@@ -894,10 +892,7 @@ test "with --since, the changes are those of the shots that the reel uses in eit
     start_three_reels()
     Peers.reels["r1"] = Peers.reels["r2"]
     Peers.earlier["r1"] = Peers.sequences
-    Peers.earlier["r1"]["reel1"] = [
-      clip(shot("a"), 0, 24, 1009),
-      clip(shot("c", "C"), 24, 10, 1009),
-    ]
+    Peers.earlier["r1"]["reel1"] = [usual_clip, clip(shot("c", "C"), 24, 10, 1009)]
     Peers.earlier["r1"]["reel2"] = [clip(nested("n"), 0, 12, 0)]
     Peers.earlier["r1"]["n"] = [clip(Peers.sequences["n"][0].source, 0, 12, 1009)]
 
@@ -917,7 +912,7 @@ test "with --since, the changes are those of the shots that the reel uses in eit
   })
 }
 
-test "the other revision needn't have the reel, but the one being checked must" {
+test "--since's revision needn't have the reel, but the one being checked must" {
   with_servers(() => {
     start_three_reels()
     Peers.reels["r1"] = ["reel1"]
@@ -935,9 +930,9 @@ test "the other revision needn't have the reel, but the one being checked must" 
 
 test "a nested sequence that becomes a reel wasn't one before, so its shot has moved" {
   with_servers(() => {
-    start_film([clip(nested("reel2"), 0, 24, 0)], [clip(shot("a"), 0, 24, 1009)])
+    start_film([clip(nested("reel2"), 0, 24, 0)], [usual_clip])
     Peers.reels["r1"] = ["reel1"]
-    recut([], [clip(shot("a"), 0, 24, 1009)])
+    recut([], [usual_clip])
     expect added_rows("tide --reel reel2") == [
       "Changes since r1: a | moved | reel1 | reel2 | - | -",
       "1 changed shot, 0 new frames to order",
@@ -949,9 +944,9 @@ test "a nested sequence that becomes a reel wasn't one before, so its shot has m
 
 test "a shot that leaves for another reel has moved in both reports, and costs nothing" {
   with_servers(() => {
-    start_film([clip(shot("a"), 0, 24, 1009)])
+    start_film([usual_clip])
     Peers.jobs = [job("j1", :active, 1001, 1020, shot: "a")]
-    recut([], [clip(shot("a"), 0, 24, 1009)])
+    recut([], [usual_clip])
     expect findings("tide --reel reel1") == []
     expect added_rows("tide --reel {each("reel1", "reel2")}") == [
       "Changes since r1: a | moved | reel1 | reel2 | - | -",
@@ -963,7 +958,7 @@ test "a shot that leaves for another reel has moved in both reports, and costs n
 test "a shot that reels share is listed as changed, even if the change is in the other reel" {
   with_servers(() => {
     start_with_ready_shot()
-    recut([clip(shot("a"), 0, 24, 1009)], [clip(shot("a"), 0, 28, 1009)])
+    recut([usual_clip], [clip(shot("a"), 0, 28, 1009)])
     expect added_rows("tide --reel reel1") == [
       "Changes since r1: a | extended | reel1 | reel1, reel2 | 1041..1044 of A | -",
       "What the changes cost: a | ready | too short | v1 | 1041..1044 | - | -",
@@ -972,7 +967,7 @@ test "a shot that reels share is listed as changed, even if the change is in the
   })
 }
 
-test "a fault in the other revision is reported ahead of an unknown reel" {
+test "a fault in --since's revision is reported ahead of an unknown reel" {
   with_servers(() => {
     expect complaint("tide --reel reel9 --since r1") == complaint("tide --since r1")
   })
@@ -1156,7 +1151,7 @@ test "every call to either server gets its fourth try, however long all the othe
 
 test "a 429 that asks for a wait doesn't use up a try" {
   with_servers(() => {
-    start_film([clip(shot("a"), 0, 24, 1009)])
+    start_film([usual_clip])
     call = each("reel1", "jobs")
     Peers.refusals[call] = List.filled(5, busy_for(1))
     started = Clock.monotonic()
@@ -1178,7 +1173,7 @@ test "a 429 that asks for no wait uses up a try, and one that asks for ten minut
 
 test "a 429 doesn't use up a try if its Retry-After is a date that's ahead" {
   with_servers(() => {
-    start_film([clip(shot("a"), 0, 24, 1009)])
+    start_film([usual_clip])
 
     // Each answer is asked for at the date in the one before, so its own is two seconds ahead.
     Peers.refusals["reel1"] =
@@ -1190,7 +1185,7 @@ test "a 429 doesn't use up a try if its Retry-After is a date that's ahead" {
 
 test "a 429 uses up a try if its Retry-After is a date that's past, or can't be read" {
   with_servers(() => {
-    start_film([clip(shot("a"), 0, 24, 1009)])
+    start_film([usual_clip])
     Peers.refusals["reel1"] = List.filled(5, busy(each(time.format_http(Clock.now() - 1m), "soon")))
     expect complaint().contains("429") and times_asked("reel1") == 4
   })
@@ -1210,7 +1205,7 @@ test "six reels are read from a server that allows one call a second" {
   })
 }
 
-test "so are so many sequences that one call could wait for minutes while the others take turns" {
+test "150 sequences are read at one call a second, though one call could wait for minutes" {
   with_servers(() => {
     start_nesting(150)
     Peers.next_turn = Clock.monotonic()

@@ -163,7 +163,7 @@ fn play(whole: Cut, sequence: Str, window: [Int], id: Str, edit seen: List<Span>
   }
 }
 
-test "agrees with playing the film a frame at a time" (
+test "the needed frames agree with playing the film a frame at a time" (
   reel: Sketches,
   scene: Sketches,
   beat: Sketches,

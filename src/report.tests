@@ -17,14 +17,14 @@ test "a revision's name can't forge a line" {
   expect forged.to_text().starts_with("tide, revision r1\u{fffd}To order: ")
 }
 
-test "nor can the name of the revision that it's compared with" {
+test "the name of --since's revision can't forge a line" {
   now = report_on([clip(shot("S"), 0, 10, 11)])
   changed = changes.between(each([], now.shots), now.shots, [])
   forged = Report { ..now, since: Comparison { revision: "r0\nTo order", changes: changed } }
   expect forged.to_text().contains("hanges since r0\u{fffd}To order\n")
 }
 
-test "nor can a reel's" {
+test "a reel's name can't forge a line" {
   forged = Report { ..report_on([]), reel: "reel1\nTo order" }
   expect forged.to_text().starts_with("tide, revision r1: reel1\u{fffd}To order only, ")
 }

@@ -7,6 +7,9 @@ import ./servers { sample_servers }
 
 with Peers = sample_servers()
 
+// With 8 spares, it needs 1001..1040 of plate A.
+pub const usual_clip = clip(shot("a"), 0, 24, 1009)
+
 // The vendor has done nothing for it yet.
 pub fn start_film(take reel1: List<Clip>, take reel2: List<Clip> = []) {
   Peers.sequences = Map.of_pairs([("reel1", reel1), ("reel2", reel2)])
@@ -21,7 +24,7 @@ pub fn deliver_approved(version: Size, first: Frame, last: Frame) {
 }
 
 pub fn start_with_ready_shot() {
-  start_film([clip(shot("a"), 0, 24, 1009)])
+  start_film([usual_clip])
   deliver_approved(1, 1001, 1040)
 }
 
