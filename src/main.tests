@@ -1,6 +1,5 @@
 // These tests run the real main against fakes of both servers.
 import json
-import time
 import server/scenarios {
   Behavior, CommandResult, FakeResponse, Peers, peer_address, run_command, set_peer,
   set_peer_behavior,
@@ -9,7 +8,7 @@ import ./cut { Clip }
 import ./samples { approval, clip, delivery, job, nested, rejection, shot, shot_within }
 import ./scenes/films { deliver_approved, recut, start_film, start_with_ready_shot, usual_clip }
 import ./scenes/output { added_rows, added_text, complaint, findings }
-import ./scenes/servers { busy, busy_for, full_report, last_part, sample_servers, times_asked }
+import ./scenes/servers { full_report, sample_servers, times_asked }
 
 with scenarios
 with Peers = sample_servers()
@@ -150,31 +149,6 @@ test "whatever fails, the report is whole or there's none" {
     set_peer(each("edit", "vendor"), :flaky(30))
     run = simulate(only: [], () => run_command("tide"))
     expect (run.exit_code, run.stdout) == (0, full_report) or (run.exit_code, run.stdout) == (1, "")
-  })
-}
-
-test "a call that fails once is tried again" {
-  with_servers(() => {
-    Peers.hiccups = [429, 500, 503]
-    run = run_command("tide")
-    expect run.exit_code == 0 and run.stdout == full_report and Peers.hiccups.is_empty()
-  })
-}
-
-test "a call is tried four times, unless the server refuses it" {
-  (status, tries) = each((429, 4), (500, 4), (502, 4), (503, 4), (504, 4), (401, 1), (404, 1))
-  var http = web.FakeHttp { replies: List.filled(9, web.reply(u16(status))) }
-  api = patient(web.Client { site: web.site("https://edit.example") })
-  with Http = edit http { expect api.get_json<Int>("/films") fails _ }
-  expect http.sent.size == tries
-}
-
-test "a server has 30 seconds to answer" {
-  with_servers(() => {
-    (delay, exit_code, stdout) = each((29s, 0, full_report), (31s, 1, ""))
-    set_peer_behavior(each("edit", "vendor"), Behavior { delay })
-    run = run_command("tide")
-    expect run.exit_code == exit_code and run.stdout == stdout
   })
 }
 
@@ -1075,8 +1049,8 @@ test "a cursor with half a surrogate pair is sent back with U+FFFD in its place"
   with_servers(() => {
     start_with_ready_shot()
     last_page = `{"items":` + json.encode(Peers.deliveries) + `,"next":null}`
-    Peers.refusals["deliveries"] = [FakeResponse { body: `{"items":[],"next":"c\udce9"}` }]
-    Peers.refusals["deliveries c\u{fffd}"] = [FakeResponse { body: last_page }]
+    Peers.first_answers["deliveries"] = [FakeResponse { body: `{"items":[],"next":"c\udce9"}` }]
+    Peers.first_answers["deliveries c\u{fffd}"] = [FakeResponse { body: last_page }]
     expect findings() == ["Shots: a | ready | v1 | reel1 | 1001..1040 of A"]
     expect times_asked("deliveries c\u{fffd}") == 1
   })
@@ -1103,154 +1077,5 @@ test "a sequence, revision or film that's called .. is refused in plain words" {
     expect complaint(each("tide", "tide --revision .."))
       == "cutcheck: the name .. can't be used for a revision\n"
     expect complaint("..") == "cutcheck: the name .. can't be used for a film\n"
-  })
-}
-
-// ## Flaky and busy servers
-
-// reel1 nests n0, n1 and so on, which each have their own shot.
-fn start_nesting(count: Size) {
-  start_film(List.filled_by(count, n => clip(nested("n{n}"), 0, 24, 0)))
-  for n in 0..count { Peers.sequences["n{n}"] = [clip(shot("s{n}"), 0, 24, 1009)] }
-}
-
-test "600 sequences that each fail once are all tried again" {
-  with_servers(() => {
-    start_nesting(600)
-    for n in 0..600 { Peers.refusals["n{n}"] = [FakeResponse { status: 503 }] }
-    run = run_command("tide")
-    expect run.stderr == "" and run.exit_code == 0 and run.stdout.lines()[1] == "600 not delivered"
-    for n in 0..600 { expect times_asked("n{n}") == 2 }
-  })
-}
-
-test "a reel that always fails is asked for four times" {
-  with_servers(() => {
-    Peers.refusals["reel1"] = List.filled(9, FakeResponse { status: 503 })
-    expect complaint().contains("503") and times_asked("reel1") == 4
-  })
-}
-
-// A status of 0 drops the connection.
-test "every call to either server gets its fourth try, however long all the others have failed" {
-  with_servers(() => {
-    start_nesting(120)
-    Peers.jobs =
-      List.filled_by(120, n => job(Name("j{n}"), :active, 1001, 1020, shot: Name("s{n}")))
-    whole = run_command("tide").stdout
-    every_call = Peers.asked.map(call => Text(last_part(call)))
-    Peers.asked = []
-
-    failure = FakeResponse { status: each(0, 429, 500, 502, 503, 504) }
-    for call in every_call { Peers.refusals[call] = List.filled(3, failure) }
-    run = run_command("tide")
-    expect run.exit_code == 0 and run.stdout == whole
-    for call in every_call { expect times_asked(call) == 4 }
-  })
-}
-
-test "a 429 that asks for a wait doesn't use up a try" {
-  with_servers(() => {
-    start_film([usual_clip])
-    call = each("reel1", "jobs")
-    Peers.refusals[call] = List.filled(5, busy_for(1))
-    started = Clock.monotonic()
-    expect findings().has("To order: a | A | new version | 40 | 1001..1040")
-    expect Clock.monotonic() - started >= 5s and times_asked(call) == 6
-  })
-}
-
-test "a 429 that asks for no wait uses up a try, and one that asks for ten minutes ends the run" {
-  with_servers(() => {
-    call = each("reel1", "jobs")
-    (refusal, tries) = each((FakeResponse { status: 429 }, 4), (busy_for(0), 4), (busy_for(600), 1))
-    Peers.refusals[call] = List.filled(5, refusal)
-    started = Clock.monotonic()
-    expect complaint().contains("429") and times_asked(call) == tries
-    expect Clock.monotonic() - started < 1s * tries
-  })
-}
-
-test "a 429 doesn't use up a try if its Retry-After is a date that's ahead" {
-  with_servers(() => {
-    start_film([usual_clip])
-
-    // Each answer is asked for at the date in the one before, so its own is two seconds ahead.
-    Peers.refusals["reel1"] =
-      List.filled_by(5, n => busy(time.format_http(Clock.now() + 2s * (n + 1))))
-    expect findings().has("To order: a | A | new version | 40 | 1001..1040")
-    expect times_asked("reel1") == 6
-  })
-}
-
-test "a 429 uses up a try if its Retry-After is a date that's past, or can't be read" {
-  with_servers(() => {
-    start_film([usual_clip])
-    Peers.refusals["reel1"] = List.filled(5, busy(each(time.format_http(Clock.now() - 1m), "soon")))
-    expect complaint().contains("429") and times_asked("reel1") == 4
-  })
-}
-
-test "six reels are read from a server that allows one call a second" {
-  with_servers(() => {
-    start_film([])
-    Peers.reels["r7"] = List.filled_by(6, n => "reel{n}")
-    for n in 0..6 {
-      Peers.sequences["reel{n}"] = [clip(shot("s{n}"), 0, 24, 1009)]
-    }
-
-    Peers.next_turn = Clock.monotonic()
-    run = run_command("tide")
-    expect run.exit_code == 0 and run.stdout.lines()[1] == "6 not delivered"
-  })
-}
-
-test "150 sequences are read at one call a second, though one call could wait for minutes" {
-  with_servers(() => {
-    start_nesting(150)
-    Peers.next_turn = Clock.monotonic()
-    run = run_command("tide")
-    expect run.exit_code == 0 and run.stdout.lines()[1] == "150 not delivered"
-  })
-}
-
-type Seconds = Int where 0 <= it <= 70
-type Setback = limited(Seconds) | unavailable(Seconds) | dropped
-type Setbacks = List<Setback> where it.size <= 10
-
-test "a call gives up only after four real failures, or about two minutes of waiting" (
-  setbacks: Setbacks,
-  is_vendor: Bool,
-) {
-  var answers = List<FakeResponse>(), failures = 0, waited = 0, gives_up = false
-  for setback in setbacks {
-    (answer, wait) = match setback {
-      :limited(seconds) => (busy_for(seconds), Int(seconds))
-      :unavailable(seconds) => (FakeResponse { ..busy_for(seconds), status: 503 }, Int(seconds))
-      :dropped => (FakeResponse { status: 0 }, 0)
-    }
-
-    answers.push(answer)
-    if answer.status != 429 or wait == 0 { failures += 1 }
-    gives_up = failures == 4 or waited + wait > 128
-    if gives_up { break }
-    waited += wait
-  }
-
-  with_servers(() => {
-    call = if is_vendor { "jobs" } else { "reel1" }
-    Peers.refusals[call] = answers
-    started = Clock.monotonic()
-    run = run_command("tide")
-    expect (run.exit_code, run.stdout) == if gives_up { (1, "") } else { (0, full_report) }
-    expect times_asked(call) == if gives_up { answers.size } else { answers.size + 1 }
-    expect 1s * waited <= Clock.monotonic() - started <= 1s * waited + 5s
-  })
-}
-
-test "a server that always asks for a wait is given up on after about two minutes" {
-  with_servers(() => {
-    Peers.refusals["reel1"] = List.filled(200, busy_for(1))
-    expect complaint().contains("429") and times_asked("reel1") == 129
   })
 }

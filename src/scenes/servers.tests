@@ -16,8 +16,7 @@ pub shared data Servers {
   earlier: Map<Text, Map<Text, List<Clip>>> = Map(),  // the sequences of any other revision
   reels: Map<Text, List<Text>> = Map(),  // of each revision that doesn't have just reel1 and reel2
   asked: List<Text> = [],  // each call's path after the film, and its cursor
-  hiccups: List<Int> = [],  // statuses for the next calls
-  refusals: Map<Text, List<FakeResponse>> = Map(),  // a call's first answers, by `last_part`
+  first_answers: Map<Text, List<FakeResponse>> = Map(),  // ahead of the usual one, by `last_part`
   next_turn: MonotonicTime? = none,  // set if the edit server allows only one call a second
   calls_until_delivery: Int? = none,  // how many calls the vendor answers before it delivers j1
   rewrites: List<(Text, Text)> = [],  // what to replace in each answer, and with what
@@ -31,8 +30,9 @@ pub Servers is Peers {
 
     call = "{request.route[3..].join("/")} {request.query.get("cursor") else ""}".trim()
     @asked.push(call)
-    if @hiccups.pop() is some(status) { return FakeResponse { status } }
-    if edit @refusals.get(last_part(call)) is some(left) and left.size > 0 { return left.remove(0) }
+    if edit @first_answers.get(last_part(call)) is some(left) and left.size > 0 {
+      return left.remove(0)
+    }
 
     if request.peer == "edit" and @next_turn is some(turn) {
       if Clock.monotonic() < turn { return busy_for(1) }
@@ -53,6 +53,7 @@ pub Servers is Peers {
   }
 }
 
+// A short name for a call, such as "reel1", "jobs", or "jobs 4" for the page at that cursor.
 pub fn last_part(call: Str) -> Str { call.cut_last('/').1 else call }
 
 pub fn busy(retry_after: Str) -> FakeResponse {
