@@ -1,4 +1,5 @@
-// These tests run the real main against fakes of both servers.
+// These tests run the real main against fakes of both servers. src/scenes/ has the fakes, and more
+// tests of this kind, in a file for each topic.
 import json
 import server/scenarios {
   Behavior, CommandResult, Peers, peer_address, run_command, set_peer, set_peer_behavior,
@@ -20,7 +21,7 @@ pub fn with_servers(story: fn()) {
   scenarios.run(main, autostart: false, settings: variables, story)
 }
 
-// ## Tests
+// ## The report
 
 test "the report has the usable versions, frames to order and work to pause" {
   with_servers(() => {
@@ -71,6 +72,30 @@ test "a name from a server can't forge a line of the report" {
   })
 }
 
+test "a job that's delivered during the run is never ordered again" {
+  with_servers(() => {
+    Peers.calls_until_delivery = each(0..8)
+    run = run_command("tide")
+    expect run.exit_code == 0
+    expect run.stdout.contains("15     1001..1008, 1066..1072\n")
+  })
+}
+
+test "moving shots to another reel creates no order" {
+  with_servers(() => {
+    moved = (Peers.sequences["reel1"] + Peers.sequences["reel2"]).map(each => Clip {
+      ..each,
+      timing: timing.Timing { ..each.timing, at: 9000 - each.timing.at },
+    })
+
+    Peers.sequences["reel1"] = []
+    Peers.sequences["reel2"] = moved
+    expect run_command("tide").stdout == full_report.replace("reel1", "reel2")
+  })
+}
+
+// ## The command line
+
 test "a wrong option or setting exits with 2" {
   with_servers(() => {
     run = run_command(
@@ -102,6 +127,8 @@ test "--json may be repeated, since it has no value to lose" {
     expect run_command("tide --json --json") == run_command("tide --json")
   })
 }
+
+// ## No partial report
 
 test "if any reel or nested sequence can't be read, nothing is called ready or unneeded" {
   with_servers(() => {
@@ -146,27 +173,5 @@ test "whatever fails, the report is whole or there's none" {
     set_peer(each("edit", "vendor"), :flaky(30))
     run = simulate(only: [], () => run_command("tide"))
     expect (run.exit_code, run.stdout) == (0, full_report) or (run.exit_code, run.stdout) == (1, "")
-  })
-}
-
-test "a job that's delivered during the run is never ordered again" {
-  with_servers(() => {
-    Peers.calls_until_delivery = each(0..8)
-    run = run_command("tide")
-    expect run.exit_code == 0
-    expect run.stdout.contains("15     1001..1008, 1066..1072\n")
-  })
-}
-
-test "moving shots to another reel creates no order" {
-  with_servers(() => {
-    moved = (Peers.sequences["reel1"] + Peers.sequences["reel2"]).map(each => Clip {
-      ..each,
-      timing: timing.Timing { ..each.timing, at: 9000 - each.timing.at },
-    })
-
-    Peers.sequences["reel1"] = []
-    Peers.sequences["reel2"] = moved
-    expect run_command("tide").stdout == full_report.replace("reel1", "reel2")
   })
 }
