@@ -1,4 +1,4 @@
-// What the calls to both servers have in common.
+// What the calls to both servers have in common: which names can be sent, and how a call is tried.
 import error
 import json { Json }
 import tasks
@@ -7,17 +7,33 @@ import web { Http }
 // The client won't put a name such as `..` in a path, since it would point somewhere else. Its own
 // message for that is meant for a programmer.
 pub fn check_path_name(name: Str, kind: Literal) {
+  // `object_path` refuses the same dots and NULs as the client, however they're escaped. It also
+  // refuses a key with an empty part, such as a//b, which is a good name, so it's asked part by
+  // part.
   if name.split('/').any(part => part != "" and web.object_path("/", part) is none) {
     fail error.other("the name {name} can't be used for a {kind}")
   }
 }
 
-// The client has this limit too, for the waits that it sees.
+const time_per_try = 30s
+
+// Every call only reads, so any of them can be tried again. A budget would let some calls use up
+// the tries of others.
+const retry = web.Retry {
+  max_attempts: 4,
+  statuses: [429, 500, 502, 503, 504],
+  first_delay: 500ms,
+  budget: false,
+}
+
+// The most that one call waits in all, when Retry-After asks it to. The client has this limit too,
+// for the waits that it sees, since it allows `time_per_try` and 2 s more for each try.
 const max_total_wait = 128s
 
-// Like the client's own `get_json`, but a 429 that asks for a wait doesn't use up a try.
+// Makes a call, with the tries and limits above. A 429 that asks for a wait doesn't use up a try.
 pub fn get_json<T: Json + Owned>(api: web.Client, path: Url) -> T {
-  with Http = Waiting {} { api.get_json<T>(path) }
+  patient = web.Client { ..api, timeout: time_per_try, retry }
+  with Http = Waiting {} { patient.get_json<T>(path) }
 }
 
 // Stands below the client for one call, so that the client never sees a 429 that's waited out.
@@ -57,6 +73,8 @@ Waiting is Http {
     wait_to_retry
 }
 
+// The client would try again after this status, unless the response has this header. The other
+// headers aren't needed, since the call is about to fail.
 fn not_to_retry(response: web.Response) -> web.Response {
   web.Response { ..response, headers: web.Headers.of([("x-should-retry", "false")]) }
 }

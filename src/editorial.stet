@@ -42,6 +42,7 @@ pub fn fetch_cut(api: web.Client, film: Str, wanted: Str) -> Cut {
     every id, clips in result.sequences { was_read(result.revision, id, clips) }
   }
 
+  calls.check_path_name(film, "film")
   calls.check_path_name(wanted, "revision")
   revision = calls.get_json<Revision>(api, "/films/{film}/revisions/{wanted}") catch e {
     fail error.other("can't read revision {wanted} of {film}: {e}")

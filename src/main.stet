@@ -7,7 +7,6 @@ import error
 import io
 import tasks
 import web
-import ./calls
 import ./changes
 import ./cut { Cut, Name, NonEmptyText }
 import ./editorial
@@ -43,14 +42,7 @@ Options is cli.Cli {
 fn connect() -> (web.Client, web.Client) {
   edit_api = web.from_env(url: "EDIT_URL", bearer: "EDIT_TOKEN")
   vendor_api = web.from_env(url: "VENDOR_URL", bearer: "VENDOR_TOKEN")
-  (patient(edit_api), patient(vendor_api))
-}
-
-// Every call only reads, so any of them can be tried again. A budget would let some calls use up
-// the tries of others.
-fn patient(api: web.Client) -> web.Client {
-  retry = web.Retry { statuses: [429, 500, 502, 503, 504], first_delay: 500ms, budget: false }
-  web.Client { ..api, timeout: 30s, retry }
+  (edit_api, vendor_api)
 }
 
 spec fn was_fetched(film: Str, revision: Str) -> Bool {
@@ -159,7 +151,6 @@ fn check_film(
     }
   }
 
-  calls.check_path_name(options.film, "film")
   (film, work) = tasks.all(
     () => editorial.fetch_cut(edit_api, options.film, options.revision),
     () => vendor.fetch_work(vendor_api, options.film),

@@ -35,6 +35,8 @@ pub fn fetch_work(api: web.Client, film: Str) -> Map<Name, ShotWork> {
 
   claim before fetch_list<Delivery>(_, _, _) { fetch_list<Job> returned _ }
 
+  calls.check_path_name(film, "film")
+
   // The order matters. A job that's delivered during the run is seen as open, as a delivery or as
   // both. In any other order it could be seen as neither, and its frames would be ordered again.
   jobs = fetch_list<Job>(api, film, "jobs")

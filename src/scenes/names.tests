@@ -129,6 +129,15 @@ test "a name on the command line is looked for, even if it has U+FFFD" {
   })
 }
 
+test "a film's name is refused before any call, and ahead of a revision's" {
+  with_servers(() => {
+    reason = "the name .. can't be used for a film\n"
+    expect complaint(".. --revision ..") == "cutcheck: {reason}"
+    expect complaint(".. --since r1") == "cutcheck: can't compare with revision r1: {reason}"
+    expect Peers.asked.is_empty()
+  })
+}
+
 test "a sequence, revision or film that's called .. is refused in plain words" {
   with_servers(() => {
     start_film([clip(nested(".."), 0, 24, 0)])
