@@ -39,135 +39,67 @@ Options is cli.Cli {
   spares as "--spares N"
 }
 
-fn connect() -> (web.Client, web.Client) {
-  edit_api = web.from_env(url: "EDIT_URL", bearer: "EDIT_TOKEN")
-  vendor_api = web.from_env(url: "VENDOR_URL", bearer: "VENDOR_TOKEN")
-  (edit_api, vendor_api)
-}
+// All that a report is made from. There's a baseline only with --since.
+data Inputs { cut: Cut, work: Map<Name, ShotWork>, baseline: Baseline? }
+
+// The revision to compare with, reviewed against the same work.
+data Baseline { revision: Text, shots: List<ShotReview> }
+
+// ## What a report has to say
 
 spec fn was_fetched(film: Str, revision: Str) -> Bool {
-  any editorial.fetch_cut(_, name, wanted) returned _ { name == film and wanted == revision }
+  any editorial.fetch_cut(_, name, id) returned _ { name == film and id == revision }
+}
+
+spec fn are_from_servers(cut: Cut, work: Map<Name, ShotWork>, film: Str, revision: Str) -> Bool {
+  (any editorial.fetch_cut(_, name, id) returned fetched {
+    name == film and id == revision and identical(cut, fetched)
+  })
+    and any vendor.fetch_work(_, name) returned fetched {
+      name == film and identical(work, fetched)
+    }
 }
 
 // Whether it's the whole review of a revision that was fetched, against the work that was.
-spec fn is_review(shots: [ShotReview], film: Str, revision: Str, spares: Int) -> Bool {
+spec fn is_whole_review(shots: [ShotReview], film: Str, revision: Str, spares: Int) -> Bool {
   any review.of_film(cut, work, used) returned reviewed {
-    shots == reviewed
-      and used == spares
-      and any editorial.fetch_cut(_, name, wanted) returned fetched {
-        name == film and wanted == revision and identical(cut, fetched)
+    shots == reviewed and used == spares and are_from_servers(cut, work, film, revision)
+  }
+}
+
+// Whether it's the whole film's report, on the revision and with the spares that were asked for.
+spec fn is_whole_report(found: Report, options: Options) -> Bool {
+  found.reel is none
+    and is_whole_review(found.shots, options.film, options.revision, options.spares)
+    and has_right_heading(found)
+    and has_right_changes(found, options)
+}
+
+// Whether it gives the revision, reels and spares that its shots were reviewed with.
+spec fn has_right_heading(found: Report) -> Bool {
+  any review.of_film(cut, _, spares) returned shots {
+    found.shots == shots
+      and found.revision == cut.revision
+      and found.reels == cut.reels
+      and found.spares == spares
+  }
+}
+
+// Whether it has changes just when they were asked for, and they're those between the two
+// revisions, with the same spares.
+spec fn has_right_changes(found: Report, options: Options) -> Bool {
+  found.since?.revision == options.since
+    and if found.since is some(comparison) {
+      any changes.between(earlier, later, bare) returned changed {
+        comparison.changes == changed
+          and is_whole_review(earlier, options.film, comparison.revision, options.spares)
+          and later == found.shots
+          and is_whole_review(bare, options.film, options.revision, 0)
       }
-      and any vendor.fetch_work(_, name) returned fetched {
-        name == film and identical(work, fetched)
-      }
-  }
-}
-
-fn requested_report(edit_api: web.Client, vendor_api: web.Client, options: Options) -> Report {
-  // It's the whole film's report, narrowed if a reel was asked for, and otherwise left alone.
-  claim if succeeds {
-    any make_report(_, _, asked) returned whole {
-      asked == options
-        and if options.reel is some(reel) {
-          any one_reel.narrow(from, to) returned narrowed {
-            from == whole and to == reel and result == narrowed
-          }
-        } else {
-          result == whole and result.reel is none
-        }
     }
-  }
-
-  whole = make_report(edit_api, vendor_api, options)
-  if options.reel is some(reel) { one_reel.narrow(whole, reel) } else { whole }
 }
 
-fn make_report(edit_api: web.Client, vendor_api: web.Client, options: Options) -> Report {
-  claim vendor.fetch_work.calls.size <= 1
-  claim if succeeds {
-    is_review(result.shots, options.film, options.revision, options.spares)
-  }
-
-  claim if succeeds {
-    any review.of_film(film, _, spares) returned shots {
-      result.shots == shots
-        and result.revision == film.revision
-        and result.reels == film.reels
-        and result.spares == spares
-    }
-  }
-
-  claim if succeeds { result.since?.revision == options.since }
-
-  // The changes are those between the two revisions that were asked for, with the same spares.
-  claim if succeeds and result.since is some(comparison) {
-    any changes.between(earlier, later, bare) returned changed {
-      comparison.changes == changed
-        and is_review(earlier, options.film, comparison.revision, options.spares)
-        and later == result.shots
-        and is_review(bare, options.film, options.revision, 0)
-    }
-  }
-
-  since = options.since else return check_film(edit_api, vendor_api, options).0
-
-  // This is a whole run on that revision. It comes first, so that whatever would fail such a run is
-  // reported with its name, even if the other revision has the same fault.
-  (was, work) = check_film(edit_api, vendor_api, Options { ..options, revision: since }) catch e {
-    fail error.other("can't compare with revision {since}: {e}")
-  }
-
-  film = editorial.fetch_cut(edit_api, options.film, options.revision)
-  now = report_on(film, work, options)
-  changed = changes.between(was.shots, now.shots, review.of_film(film, work, 0))
-  Report { ..now, since: Comparison { revision: since, changes: changed } }
-}
-
-// There's no partial report. A reel that wasn't read could need a shot that looks unneeded, or more
-// frames of one that looks ready. It returns the vendor's work too, to judge another cut by.
-fn check_film(
-  edit_api: web.Client,
-  vendor_api: web.Client,
-  options: Options,
-) -> (Report, Map<Name, ShotWork>) {
-  // The report is the whole review of the cut and the work that were fetched, with the user's
-  // spares.
-  claim before review.of_film(film, work, spares) {
-    spares == options.spares
-      and any editorial.fetch_cut(_, name, wanted) returned fetched {
-        name == options.film and wanted == options.revision and identical(film, fetched)
-      }
-      and any vendor.fetch_work(_, name) returned fetched {
-        name == options.film and identical(work, fetched)
-      }
-  }
-
-  claim if succeeds {
-    any review.of_film(film, _, spares) returned shots {
-      result.0.shots == shots
-        and result.0.revision == film.revision
-        and result.0.reels == film.reels
-        and result.0.spares == spares
-    }
-  }
-
-  (film, work) = tasks.all(
-    () => editorial.fetch_cut(edit_api, options.film, options.revision),
-    () => vendor.fetch_work(vendor_api, options.film),
-  )
-  (report_on(film, work, options), work)
-}
-
-fn report_on(film: Cut, work: Map<Name, ShotWork>, options: Options) -> Report {
-  shots = review.of_film(film, work, options.spares)
-  Report {
-    film: options.film,
-    revision: film.revision,
-    reels: film.reels,
-    spares: options.spares,
-    shots,
-  }
-}
+// ## Running the command
 
 fn main() -> u8 {
   // Nothing is reported until the whole cut and all of the vendor's lists have been read.
@@ -187,7 +119,7 @@ fn main() -> u8 {
 
   options = cli.read<Options>("cutcheck", reject_repeats: true) catch e { return cli.report(e) }
   (edit_api, vendor_api) = connect() catch e { return io.report(2, "cutcheck: {e}") }
-  found = requested_report(edit_api, vendor_api, options) catch e {
+  found = make_report(edit_api, vendor_api, options) catch e {
     return io.report(1, "cutcheck: {e}")
   }
 
@@ -195,4 +127,86 @@ fn main() -> u8 {
   io.write_stdout(output) catch e { return io.report(1, "cutcheck: the report was lost: {e}") }
 
   0
+}
+
+fn connect() -> (web.Client, web.Client) {
+  edit_api = web.from_env(url: "EDIT_URL", bearer: "EDIT_TOKEN")
+  vendor_api = web.from_env(url: "VENDOR_URL", bearer: "VENDOR_TOKEN")
+  (edit_api, vendor_api)
+}
+
+// There's no partial report. A reel that wasn't read could need a shot that looks unneeded, or more
+// frames of one that looks ready.
+fn make_report(edit_api: web.Client, vendor_api: web.Client, options: Options) -> Report {
+  // It's the whole film's report, narrowed if a reel was asked for.
+  claim if succeeds and options.reel is none { is_whole_report(result, options) }
+  claim if succeeds and options.reel is some(reel) {
+    any one_reel.narrow(whole, id) returned narrowed {
+      is_whole_report(whole, options) and id == reel and result == narrowed
+    }
+  }
+
+  // Even in a run that fails, only what was asked for is reviewed.
+  claim before review.of_film(cut, work, spares) {
+    is_checked = are_from_servers(cut, work, options.film, options.revision)
+    is_baseline = options.since is some(since) and are_from_servers(cut, work, options.film, since)
+    if spares == options.spares {
+      is_checked or is_baseline
+    } else {
+      is_checked and spares == 0 and options.since is not none
+    }
+  }
+
+  claim vendor.fetch_work.calls.size <= 1
+
+  Inputs { cut, work, baseline } = gather_inputs(edit_api, vendor_api, options)
+  shots = review.of_film(cut, work, options.spares)
+
+  var since: Comparison? = none
+  if baseline is some(was) {
+    bare = review.of_film(cut, work, 0)
+    since = Comparison { revision: was.revision, changes: changes.between(was.shots, shots, bare) }
+  }
+
+  whole = Report {
+    film: options.film,
+    revision: cut.revision,
+    reels: cut.reels,
+    spares: options.spares,
+    shots,
+    since,
+  }
+
+  if options.reel is some(reel) { one_reel.narrow(whole, reel) } else { whole }
+}
+
+fn gather_inputs(edit_api: web.Client, vendor_api: web.Client, options: Options) -> Inputs {
+  since = options.since else {
+    (cut, work) = fetch_cut_and_work(edit_api, vendor_api, options.film, options.revision)
+    return Inputs { cut, work, baseline: none }
+  }
+
+  // The baseline is fetched and reviewed first, so that whatever would fail a run on that revision
+  // is reported with its name, even if the one being checked has the same fault.
+  (shots, work) = {
+    (earlier, fetched) = fetch_cut_and_work(edit_api, vendor_api, options.film, since)
+    (review.of_film(earlier, fetched, options.spares), fetched)
+  } catch e {
+    fail error.other("can't compare with revision {since}: {e}")
+  }
+
+  cut = editorial.fetch_cut(edit_api, options.film, options.revision)
+  Inputs { cut, work, baseline: Baseline { revision: since, shots } }
+}
+
+fn fetch_cut_and_work(
+  edit_api: web.Client,
+  vendor_api: web.Client,
+  film: Str,
+  revision: Str,
+) -> (Cut, Map<Name, ShotWork>) {
+  tasks.all(
+    () => editorial.fetch_cut(edit_api, film, revision),
+    () => vendor.fetch_work(vendor_api, film),
+  )
 }
