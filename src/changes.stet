@@ -1,7 +1,8 @@
 // Compares the reviews of two cuts, made with the same spares and the same work from the vendor.
 import ./cut { Name, VersionNumber }
 import ./frames { Frames }
-import ./review { ShotReview, has_no_empty_plate }
+import ./plates { FramesByPlate }
+import ./review { ShotReview }
 import ./status { Status }
 import ./work { Job, Version }
 
@@ -13,8 +14,8 @@ pub data Change {
   kind: Kind,
   was_reels: List<Text>,
   reels: List<Text>,
-  gained: List<(Name, Frames)>,  // for each plate that has any
-  lost: List<(Name, Frames)>,
+  gained: FramesByPlate,
+  lost: FramesByPlate,
   was_status: Status,
   status: Status,
   plays_with: VersionNumber?,  // the newest that would be usable with no spares
@@ -25,16 +26,8 @@ pub data Change {
 
 // ## What a change has to say
 
-pub spec fn is_listed(by_plate: [(Name, Frames)], plate: Name, frame: Int) -> Bool {
-  any listed in by_plate { listed.0 == plate and listed.1.has(frame) }
-}
-
 spec fn is_gained(was: ShotReview, now: ShotReview, plate: Name, frame: Int) -> Bool {
-  is_listed(now.needed, plate, frame) and not is_listed(was.needed, plate, frame)
-}
-
-spec fn uses_plate(shot: ShotReview, plate: Name) -> Bool {
-  any frame: Int { is_listed(shot.needed, plate, frame) }
+  now.needed.has(plate, frame) and not was.needed.has(plate, frame)
 }
 
 pub spec fn is_ordered(shot: ShotReview, plate: Name, frame: Int) -> Bool {
@@ -45,8 +38,8 @@ pub spec fn is_ordered(shot: ShotReview, plate: Name, frame: Int) -> Bool {
 pub spec fn kind_between(was: ShotReview, now: ShotReview) -> Kind? {
   opaque
 
-  was_needed = any plate: Name { uses_plate(was, plate) }
-  is_needed = any plate: Name { uses_plate(now, plate) }
+  was_needed = any plate: Name { was.needed.has_plate(plate) }
+  is_needed = any plate: Name { now.needed.has_plate(plate) }
   gains = any plate: Name, frame: Int { is_gained(was, now, plate, frame) }
   loses = any plate: Name, frame: Int { is_gained(now, was, plate, frame) }
 
@@ -54,7 +47,10 @@ pub spec fn kind_between(was: ShotReview, now: ShotReview) -> Kind? {
     return if is_needed { :added } else { :omitted }
   }
 
-  if any plate: Name { uses_plate(was, plate) != uses_plate(now, plate) } { return :replated }
+  if any plate: Name { was.needed.has_plate(plate) != now.needed.has_plate(plate) } {
+    return :replated
+  }
+
   if gains {
     return if loses { :recut } else { :extended }
   }
@@ -79,10 +75,8 @@ pub spec fn Change.is_right(self, was: ShotReview, now: ShotReview, bare: ShotRe
     and are_new(@new_resume, was.resume, now.resume)
 }
 
-spec fn lists_gains(gains: [(Name, Frames)], was: ShotReview, now: ShotReview) -> Bool {
-  every plate: Name, frame: Int {
-    is_listed(gains, plate, frame) == is_gained(was, now, plate, frame)
-  }
+spec fn lists_gains(gains: FramesByPlate, was: ShotReview, now: ShotReview) -> Bool {
+  every plate: Name, frame: Int { gains.has(plate, frame) == is_gained(was, now, plate, frame) }
 }
 
 spec fn is_newest(found: VersionNumber?, versions: [Version]) -> Bool {
@@ -144,17 +138,14 @@ pub spec fn are_changes(
     and every change in found { change.is_between(earlier, later, bare) }
 }
 
-// As in what `review.of_film` returns, no shot is there twice and no plate is without frames.
-pub spec fn are_tidy(reviews: [ShotReview]) -> Bool {
-  reviews.all_distinct(each => each.shot)
-    and every each in reviews { has_no_empty_plate(each.needed) }
-}
+// Whether no shot is there twice, as in what `review.of_film` returns.
+pub spec fn are_distinct(reviews: [ShotReview]) -> Bool { reviews.all_distinct(each => each.shot) }
 
 // ## Comparing
 
 // Lists the shots that changed, in order of name. `bare` reviews the later cut with no spares.
 pub fn between(earlier: [ShotReview], later: [ShotReview], bare: [ShotReview]) -> List<Change> {
-  proved require are_tidy(earlier), are_tidy(later), are_tidy(bare)
+  proved require are_distinct(earlier), are_distinct(later), are_distinct(bare)
   claim are_changes(result, earlier, later, bare)
 
   was = by_shot(earlier)
@@ -184,13 +175,12 @@ pub fn between(earlier: [ShotReview], later: [ShotReview], bare: [ShotReview]) -
 }
 
 fn by_shot(reviews: [ShotReview]) -> Map<Name, ShotReview> {
-  proved require are_tidy(reviews)
+  proved require are_distinct(reviews)
   claim every shot: Name {
     result.has(shot) == any each in reviews { each.shot == shot }
   }
 
   claim every shot: Name { look_up(result, shot) == review_of(reviews, shot) }
-  claim every _, each in result { has_no_empty_plate(each.needed) }
 
   Map.of(reviews, each => (each.shot, each))
 }
@@ -202,12 +192,11 @@ fn look_up(reviews: Map<Name, ShotReview>, shot: Name) -> ShotReview {
 
 // Returns none if the shot hasn't changed.
 fn of_shot(was: ShotReview, now: ShotReview, bare: ShotReview) -> Change? {
-  proved require has_no_empty_plate(was.needed), has_no_empty_plate(now.needed)
   claim (result is none) == (kind_between(was, now) is none)
   claim if result is some(change) { change.shot == now.shot and change.is_right(was, now, bare) }
 
-  gained = needed_only_by(now, was)
-  lost = needed_only_by(was, now)
+  gained = now.needed.without(was.needed)
+  lost = was.needed.without(now.needed)
   kind = try kind_of(was, now, not gained.is_empty(), not lost.is_empty())
   Change {
     shot: now.shot,
@@ -226,17 +215,13 @@ fn of_shot(was: ShotReview, now: ShotReview, bare: ShotReview) -> Change? {
 }
 
 fn kind_of(was: ShotReview, now: ShotReview, gains: Bool, loses: Bool) -> Kind? {
-  proved require has_no_empty_plate(was.needed), has_no_empty_plate(now.needed)
   proved require gains == any plate: Name, frame: Int { is_gained(was, now, plate, frame) }
   proved require loses == any plate: Name, frame: Int { is_gained(now, was, plate, frame) }
   claim result == kind_between(was, now)
 
-  prove was.needed.is_empty() or uses_plate(was, was.needed[0].0)
-  prove now.needed.is_empty() or uses_plate(now, now.needed[0].0)
-
   if was.needed.is_empty() and gains { return :added }
   if now.needed.is_empty() and loses { return :omitted }
-  if not have_same_plates(was, now) { return :replated }
+  if not was.needed.has_same_plates(now.needed) { return :replated }
   if gains and loses { return :recut }
   if gains { return :extended }
   if loses { return :trimmed }
@@ -248,34 +233,6 @@ fn have_same_reels(was: ShotReview, now: ShotReview) -> Bool {
   claim result == every reel: Text { was.reels.has(reel) == now.reels.has(reel) }
 
   Set.of(was.reels) == Set.of(now.reels)
-}
-
-fn have_same_plates(was: ShotReview, now: ShotReview) -> Bool {
-  proved require has_no_empty_plate(was.needed), has_no_empty_plate(now.needed)
-  claim result == every plate: Name { uses_plate(was, plate) == uses_plate(now, plate) }
-
-  plates_of(was) == plates_of(now)
-}
-
-fn plates_of(shot: ShotReview) -> Set<Name> {
-  proved require has_no_empty_plate(shot.needed)
-  claim every plate: Name { result.has(plate) == uses_plate(shot, plate) }
-
-  Set.of(shot.needed.map(((plate, _)) => plate))
-}
-
-fn needed_only_by(one: ShotReview, other: ShotReview) -> List<(Name, Frames)> {
-  claim lists_gains(result, other, one) and has_no_empty_plate(result)
-
-  one.needed
-    .map(((plate, frames)) => (plate, frames.without(frames_needed(other, plate))))
-    .filter(((_, frames)) => not frames.is_empty())
-}
-
-fn frames_needed(shot: ShotReview, plate: Name) -> Frames {
-  claim every frame: Int { result.has(frame) == is_listed(shot.needed, plate, frame) }
-
-  Frames.of(shot.needed.filter(listed => listed.0 == plate).flat_map(listed => listed.1.spans))
 }
 
 // A shot that gains nothing can have one too, if its order now extends another version.

@@ -28,8 +28,8 @@ fn using(first: Size, last: Size, plate: Str = "A") -> Clip {
 fn summary(before: Cut, after: Cut) -> List<Text> {
   changes_between(before, after).map(change => {
     var text = Text(change.kind.name)
-    for (plate, frames) in change.gained { text += " +{plate} {frames}" }
-    for (plate, frames) in change.lost { text += " -{plate} {frames}" }
+    for entry in change.gained.entries { text += " +{entry.plate} {entry.frames}" }
+    for entry in change.lost.entries { text += " -{entry.plate} {entry.frames}" }
     text
   })
 }

@@ -1,5 +1,5 @@
 // Proves that a report on one reel has that reel's shots, and no others. Nothing here runs.
-import ./changes { Change, is_listed }
+import ./changes { Change }
 import ./cut { Cut, Name, Shot }
 import ./frames { is_among }
 import ./needs { Need }
@@ -24,7 +24,7 @@ spec fn serves_every_reel(row: ShotReview, film: Cut, spares: Int) -> Bool {
     if shot.id == row.shot
         and film.reels.has(reel)
         and reel_needs(film, reel, spares, shot, frame) {
-      is_listed(row.needed, shot.plate, frame)
+      row.needed.has(shot.plate, frame)
         and every job in row.pause { job.plate != shot.plate or not is_among(frame, job.frames) }
     }
   }

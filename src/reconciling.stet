@@ -1,7 +1,7 @@
 // Proves that the changes account for every difference between two cuts. Nothing here runs.
 part proofs/reconciling
 
-import ./changes { Change, is_listed, is_ordered, kind_between, review_of }
+import ./changes { Change, is_ordered, kind_between, review_of }
 import ./cut { Cut, Name, Shot }
 import ./needs { Need }
 import ./playback { film_needs }
@@ -28,8 +28,8 @@ pub spec fn needs_add_up(found: [Change], before: Cut, after: Cut, spares: Int) 
     now = is_needed(after, spares, id, plate, frame)
     (was == now or any change in found { change.shot == id }) and every change in found {
       if change.shot == id {
-        is_listed(change.gained, plate, frame) == (now and not was)
-          and is_listed(change.lost, plate, frame) == (was and not now)
+        change.gained.has(plate, frame) == (now and not was)
+          and change.lost.has(plate, frame) == (was and not now)
       }
     }
   }

@@ -5,6 +5,7 @@ import ./changes { Change }
 import ./cut { Name }
 import ./frames { Frames }
 import ./orders { Plan }
+import ./plates { FramesByPlate }
 import ./review { ShotReview }
 import ./status { Status }
 import ./work { Job }
@@ -101,8 +102,8 @@ fn shot_row(shot: ShotReview) -> List<Text> {
   ]
 }
 
-fn plates_cell(by_plate: [(Name, Frames)]) -> Text {
-  or_dash(by_plate.map(((plate, frames)) => "{frames} of {plate}").join("; "))
+fn plates_cell(by_plate: FramesByPlate) -> Text {
+  or_dash(by_plate.entries.map(entry => "{entry.frames} of {entry.plate}").join("; "))
 }
 
 fn or_dash(cell: Str) -> Text {
@@ -118,7 +119,10 @@ fn job_row(job: Job) -> List<Text> { [job.id, job.shot, job.plate, "{Frames.of(j
 
 fn why_pause(shot: ShotReview, job: Job) -> Text {
   if shot.status is :unneeded { return "the shot isn't in the cut" }
-  if shot.needed.all(((plate, _)) => plate != job.plate) { return "the plate isn't in the cut" }
+  if shot.needed.entries.all(entry => entry.plate != job.plate) {
+    return "the plate isn't in the cut"
+  }
+
   "the frames aren't in the cut"
 }
 

@@ -3,7 +3,8 @@
 import json { Json }
 import ./changes { Change }
 import ./cut { Name }
-import ./frames { Frames, Span }
+import ./frames { Span }
+import ./plates { FramesByPlate }
 import ./report { Report }
 import ./review { ShotReview }
 
@@ -22,7 +23,7 @@ data Entry {
   shot: Text,
   status: Text,
   reels: List<Text>,
-  needed: List<PlateFrames>,
+  needed: List<PlateEntry>,
   usable_versions: List<Int>,
   superseded_versions: List<Int>,
   base_version: Int?,
@@ -39,8 +40,8 @@ data ChangeEntry {
   change: Text,
   was_reels: List<Text>,
   reels: List<Text>,
-  gained: List<PlateFrames>,
-  lost: List<PlateFrames>,
+  gained: List<PlateEntry>,
+  lost: List<PlateEntry>,
   was_status: Text,
   status: Text,
   plays_with: Int?,
@@ -51,7 +52,7 @@ data ChangeEntry {
 
 ChangeEntry is Json { writes_null = true }
 
-data PlateFrames is Json { plate: Text, frames: List<Span> }
+data PlateEntry is Json { plate: Text, frames: List<Span> }
 
 pub fn encode(found: Report) -> Text {
   Report { film, revision, reels, reel, spares, shots, since } = found
@@ -74,7 +75,7 @@ fn entry(shot: ShotReview) -> Entry {
     shot: shot.shot,
     status: shot.status.name,
     reels: shot.reels,
-    needed: plate_frames(shot.needed),
+    needed: plate_entries(shot.needed),
     usable_versions: shot.usable.map(version => Int(version.number)),
     superseded_versions: shot.superseded.map(number => Int(number)),
     base_version: shot.plan?.base?.number,
@@ -91,8 +92,8 @@ fn change_entry(change: Change) -> ChangeEntry {
     change: change.kind.name,
     was_reels: change.was_reels,
     reels: change.reels,
-    gained: plate_frames(change.gained),
-    lost: plate_frames(change.lost),
+    gained: plate_entries(change.gained),
+    lost: plate_entries(change.lost),
     was_status: change.was_status.name,
     status: change.status.name,
     plays_with: change.plays_with,
@@ -102,6 +103,6 @@ fn change_entry(change: Change) -> ChangeEntry {
   }
 }
 
-fn plate_frames(by_plate: [(Name, Frames)]) -> List<PlateFrames> {
-  by_plate.map(((plate, frames)) => PlateFrames { plate, frames: frames.spans })
+fn plate_entries(by_plate: FramesByPlate) -> List<PlateEntry> {
+  by_plate.entries.map(each => PlateEntry { plate: each.plate, frames: each.frames.spans })
 }

@@ -5,6 +5,7 @@ import ./cut { Cut, Name, Nested, Shot, VersionNumber }
 import ./frames { Frame, Frames, is_among }
 import ./needs { Need, shows }
 import ./orders { Plan, has_sound_base, is_exact, is_needless, is_stalled, is_thrifty }
+import ./plates { FramesByPlate }
 import ./playback { film_needs }
 import ./status { Status, is_only_plate, is_usable, is_wanted }
 import ./timing { Count }
@@ -14,9 +15,9 @@ pub data ShotReview {
   shot: Name,
   status: Status,
   reels: List<Text>,
-  needed: List<(Name, Frames)>,  // for each plate
-  usable: List<Version>,         // newest first
-  plan: Plan?,                   // none if the shot is unneeded or has mixed plates
+  needed: FramesByPlate,
+  usable: List<Version>,  // newest first
+  plan: Plan?,            // none if the shot is unneeded or has mixed plates
   pause: List<Job>,
   resume: List<Job>,
   superseded: List<VersionNumber>,  // in the cut, where the newest usable version should be
@@ -44,23 +45,12 @@ pub spec fn ShotReview.is_right(
   opaque
 
   @status.fits(shot_needs, versions)
-    and lists_needed(@needed, shot_needs)
+    and @needed.has_just(shot_needs)
     and @lists_usable(shot_needs, versions)
     and @lists_needless(shot_needs, jobs)
     and @has_right_plan(shot_needs, versions, jobs)
     and @lists_stalled(jobs)
     and @lists_superseded(shot_needs, versions)
-}
-
-spec fn lists_needed(needed: [(Name, Frames)], shot_needs: [Need]) -> Bool {
-  every plate: Name, frame: Int {
-    is_wanted(frame, plate, shot_needs)
-      == any listed in needed { listed.0 == plate and listed.1.has(frame) }
-  }
-}
-
-pub spec fn has_no_empty_plate(by_plate: [(Name, Frames)]) -> Bool {
-  every listed in by_plate { not listed.1.is_empty() }
 }
 
 spec fn ShotReview.lists_usable(self, shot_needs: [Need], versions: [Version]) -> Bool {
@@ -168,9 +158,6 @@ pub fn of_film(film: Cut, work_by_shot: Map<Name, ShotWork>, spares: Count) -> L
   }
 
   claim if succeeds { result.all_distinct(review => review.shot) }
-  claim if succeeds {
-    every review in result { has_no_empty_plate(review.needed) }
-  }
 
   // Each is judged on just the frames that the film needs of it, and on its own versions and jobs.
   claim if succeeds {
@@ -278,7 +265,6 @@ fn of_shots(all_needs: [Need], work_by_shot: Map<Name, ShotWork>) -> List<ShotRe
   }
 
   claim every review in result { is_safe_for(review, all_needs) }
-  claim every review in result { has_no_empty_plate(review.needed) }
   claim every review in result { (review.status is :ready) == (review.usable.size > 0) }
 
   needs_by_shot = all_needs.group_by(need => need.shot.id)
@@ -301,7 +287,7 @@ pub fn of_unknown_shot(shot: Name) -> ShotReview {
     shot,
     status: :unneeded,
     reels: [],
-    needed: [],
+    needed: FramesByPlate.empty(),
     usable: [],
     plan: none,
     pause: [],
@@ -313,7 +299,6 @@ pub fn of_unknown_shot(shot: Name) -> ShotReview {
 fn of_shot(shot: Name, shot_needs: [Need], shot_work: ShotWork) -> ShotReview {
   claim result.shot == shot and is_safe_for(result, shot_needs)
   claim result.is_right(shot_needs, shot_work.versions, shot_work.jobs)
-  claim has_no_empty_plate(result.needed)
   claim every reel: Text {
     result.reels.has(reel) == any need in shot_needs { need.reel == reel }
   }
@@ -336,24 +321,13 @@ fn of_shot(shot: Name, shot_needs: [Need], shot_work: ShotWork) -> ShotReview {
     shot,
     status: status.status_of(shot_needs, shot_work.versions),
     reels: Set.of(shot_needs.map(need => need.reel)).keys(),
-    needed: frames_by_plate(shot_needs),
+    needed: FramesByPlate.of(shot_needs),
     usable,
     plan,
     pause: orders.jobs_to_pause(shot_needs, shot_work.jobs),
     resume,
     superseded,
   }
-}
-
-fn frames_by_plate(shot_needs: [Need]) -> List<(Name, Frames)> {
-  claim lists_needed(result, shot_needs) and has_no_empty_plate(result)
-
-  plates = Set.of(shot_needs.map(need => need.shot.plate)).keys().sorted()
-  prove every plate in plates {
-    any need in shot_needs { is_wanted(need.span.first, plate, shot_needs) }
-  }
-
-  plates.map(plate => (plate, status.frames_wanted(plate, shot_needs)))
 }
 
 // Returns the versions in the cut that the newest usable one should replace. One that's newer and

@@ -34,7 +34,7 @@ test "with mixed plates, nothing is ordered, and work on either goes on" {
   jobs = [job("a", :active, 1, 9, "A"), job("b", :active, 1, 9, "B"), job("c", :active, 1, 9, "C")]
   mixed = of_film(whole, work_on_s([], jobs), 0)[0]
   expect mixed.status is :mixed_plates and mixed.plan is none
-  expect mixed.needed.map(((plate, frames)) => "{plate} {frames}") == ["A 1..10", "B 1..10"]
+  expect mixed.needed.entries.map(entry => "{entry.plate} {entry.frames}") == ["A 1..10", "B 1..10"]
   expect mixed.pause.map(each => each.id) == ["c"]
 }
 

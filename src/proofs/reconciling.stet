@@ -61,8 +61,7 @@ proof fn unknown_shot_is_right(
 
 spec fn lists_needs_of(reviews: [ShotReview], film: Cut, spares: Int) -> Bool {
   every id: Name, plate: Name, frame: Int {
-    is_listed(review_of(reviews, id).needed, plate, frame)
-      == is_needed(film, spares, id, plate, frame)
+    review_of(reviews, id).needed.has(plate, frame) == is_needed(film, spares, id, plate, frame)
   }
 }
 
