@@ -18,8 +18,8 @@ def answer(film, path, page_size):
     match [urllib.parse.unquote(part) for part in url.path.split("/")[1:]]:
         case [_, "films", name, *_] if name != film["name"]:
             return None
-        case ["edit", "films", _, "revisions", wanted] if wanted in ("latest", *cuts):
-            revision = film["revision"] if wanted == "latest" else wanted
+        case ["edit", "films", _, "revisions", asked] if asked in ("latest", *cuts):
+            revision = film["revision"] if asked == "latest" else asked
             return {"id": revision, "reels": cuts[revision]["reels"]}
         case ["edit", "films", _, "revisions", revision, "sequences", name]:
             if revision in cuts and name in cuts[revision]["sequences"]:

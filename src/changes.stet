@@ -38,13 +38,13 @@ pub spec fn is_ordered(shot: ShotReview, plate: Name, frame: Int) -> Bool {
 pub spec fn kind_between(was: ShotReview, now: ShotReview) -> Kind? {
   opaque
 
-  was_needed = any plate: Name { was.needed.has_plate(plate) }
-  is_needed = any plate: Name { now.needed.has_plate(plate) }
+  was_in_cut = any plate: Name { was.needed.has_plate(plate) }
+  is_in_cut = any plate: Name { now.needed.has_plate(plate) }
   gains = any plate: Name, frame: Int { is_gained(was, now, plate, frame) }
   loses = any plate: Name, frame: Int { is_gained(now, was, plate, frame) }
 
-  if was_needed != is_needed {
-    return if is_needed { :added } else { :omitted }
+  if was_in_cut != is_in_cut {
+    return if is_in_cut { :added } else { :omitted }
   }
 
   if any plate: Name { was.needed.has_plate(plate) != now.needed.has_plate(plate) } {
@@ -148,10 +148,11 @@ pub fn between(earlier: [ShotReview], later: [ShotReview], bare: [ShotReview]) -
   proved require are_distinct(earlier), are_distinct(later), are_distinct(bare)
   claim are_changes(result, earlier, later, bare)
 
-  was = by_shot(earlier)
-  now = by_shot(later)
-  on_screen = by_shot(bare)
-  var shots = was.keys() + now.keys().filter(shot => not was.has(shot))
+  earlier_by_shot = by_shot(earlier)
+  later_by_shot = by_shot(later)
+  bare_by_shot = by_shot(bare)
+  var shots =
+    earlier_by_shot.keys() + later_by_shot.keys().filter(shot => not earlier_by_shot.has(shot))
   shots.sort()
   prove shots.all_distinct(shot => shot)
   prove every shot: Name { shots.has(shot) or not has_changed(earlier, later, shot) }
@@ -166,9 +167,9 @@ pub fn between(earlier: [ShotReview], later: [ShotReview], bare: [ShotReview]) -
     invariant changes.all_distinct(change => change.shot)
     invariant every change in changes { change.is_between(earlier, later, bare) }
 
-    if of_shot(look_up(was, shot), look_up(now, shot), look_up(on_screen, shot)) is some(change) {
-      changes.push(change)
-    }
+    was = look_up(earlier_by_shot, shot)
+    now = look_up(later_by_shot, shot)
+    if of_shot(was, now, look_up(bare_by_shot, shot)) is some(change) { changes.push(change) }
   }
 
   changes

@@ -23,7 +23,7 @@ spec fn was_read(revision: Str, id: Str, clips: [Clip]) -> Bool {
 
 // The editors keep working while this runs, so "latest" is asked for once, and everything else by
 // the id that it gave. Fails unless every reel, and every sequence inside one, could be read.
-pub fn fetch_cut(api: web.Client, film: Str, wanted: Str) -> Cut {
+pub fn fetch_cut(api: web.Client, film: Str, revision_id: Str) -> Cut {
   // The revision is read once, and the cut has just the reels that it lists.
   claim if succeeds { web.Client.get_json<Revision>.calls.size == 1 }
   claim if succeeds {
@@ -34,7 +34,7 @@ pub fn fetch_cut(api: web.Client, film: Str, wanted: Str) -> Cut {
   }
 
   claim if succeeds {
-    result.revision != "latest" and (wanted == "latest" or result.revision == wanted)
+    result.revision != "latest" and (revision_id == "latest" or result.revision == revision_id)
   }
 
   // Each of its sequences has just the clips that the server gave for it, in that revision.
@@ -43,14 +43,14 @@ pub fn fetch_cut(api: web.Client, film: Str, wanted: Str) -> Cut {
   }
 
   calls.check_path_name(film, "film")
-  calls.check_path_name(wanted, "revision")
-  revision = calls.get_json<Revision>(api, "/films/{film}/revisions/{wanted}") catch e {
-    fail error.other("can't read revision {wanted} of {film}: {e}")
+  calls.check_path_name(revision_id, "revision")
+  revision = calls.get_json<Revision>(api, "/films/{film}/revisions/{revision_id}") catch e {
+    fail error.other("can't read revision {revision_id} of {film}: {e}")
   }
 
   if revision.id == "latest" { fail error.other("the latest revision has no id of its own") }
-  if wanted != "latest" and revision.id != wanted {
-    fail error.other("asked for revision {wanted}, and got {revision.id}")
+  if revision_id != "latest" and revision.id != revision_id {
+    fail error.other("asked for revision {revision_id}, and got {revision.id}")
   }
 
   calls.check_path_name(revision.id, "revision")

@@ -49,7 +49,7 @@ pub spec fn shows(
   }
 }
 
-pub spec fn is_needed(needs: [Need], shot: Shot, frame: Int, spares: Int) -> Bool {
+pub spec fn has_frame_and_spares(needs: [Need], shot: Shot, frame: Int, spares: Int) -> Bool {
   any need in needs {
     need.shot == shot and need.span.has(frame) and every spare in frame - spares..=frame + spares {
       if shot.plate_has(spare) { need.span.has(spare) }
@@ -62,7 +62,7 @@ pub spec fn is_needed(needs: [Need], shot: Shot, frame: Int, spares: Int) -> Boo
 pub spec fn misses_nothing(needs: [Need], film: Cut, reel: Name, spares: Int) -> Bool {
   every frame: Frame, shot: Shot, shot_frame: Int, depth: Int {
     if shows(film, :sequence(Nested { id: reel }), frame, shot, shot_frame, depth) {
-      is_needed(needs, shot, shot_frame, spares)
+      has_frame_and_spares(needs, shot, shot_frame, spares)
     }
   }
 }
@@ -180,7 +180,7 @@ fn with_spares(uses: [Use], reel: Name, spares: Count) -> List<Need> {
   claim if succeeds {
     every shot: Shot, frame: Int {
       if is_played(uses, :shot(shot), frame) and shot.plate_has(frame) {
-        is_needed(result, shot, frame, spares)
+        has_frame_and_spares(result, shot, frame, spares)
       }
     }
   }

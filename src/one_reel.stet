@@ -9,17 +9,17 @@ pub NoSuchReel is Shown {
   fn text(self) -> LogLine { "revision {@revision} has no reel called {@reel}" }
 }
 
-pub fn narrow(whole: Report, wanted: Text) -> Report {
-  claim succeeds == any listed in whole.reels { listed == wanted }
+pub fn narrow(whole: Report, reel_id: Text) -> Report {
+  claim succeeds == any listed in whole.reels { listed == reel_id }
   claim if succeeds {
     result == Report { ..whole, reel: result.reel, shots: result.shots, since: result.since }
       and result.reel is some(named)
-      and named == wanted
+      and named == reel_id
       and result.since?.revision == whole.since?.revision
   }
 
-  reel = whole.reels.first_where(listed => listed == wanted)
-    else fail NoSuchReel { reel: wanted, revision: whole.revision }
+  reel = whole.reels.first_where(listed => listed == reel_id)
+    else fail NoSuchReel { reel: reel_id, revision: whole.revision }
 
   shots = whole.shots.filter(shot => shot.reels.has(reel))
   since = whole.since.map(all => Comparison {

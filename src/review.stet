@@ -331,7 +331,7 @@ fn of_shot(shot: Name, shot_needs: [Need], shot_work: ShotWork) -> ShotReview {
 }
 
 // Returns the versions in the cut that the newest usable one should replace. One that's newer and
-// still to be reviewed is left alone, since editors cut in work in progress on purpose.
+// awaiting approval is left alone, since editors cut in work in progress on purpose.
 fn superseded_by(
   usable: [Version],
   shot_needs: [Need],

@@ -7,7 +7,8 @@ import ./frames { Frames, Span, is_among }
 
 pub data Delivery { shot: Name, version: VersionNumber, plate: Name, frames: List<Span> }
 
-// A version can be reviewed more than once, and a later approval has a higher id.
+// An entry in the list of approvals, which may be a rejection. A version can have several, and a
+// later one has a higher id.
 pub data Approval { id: Int, shot: Name, version: VersionNumber, decision: Decision }
 pub type Decision = approved | rejected
 
@@ -47,9 +48,9 @@ pub spec fn Approval.is_of(self, delivery: Delivery) -> Bool {
 
 // Whether the delivery has an approval that's later than all of its rejections.
 pub spec fn is_approved(delivery: Delivery, approvals: [Approval]) -> Bool {
-  any review in approvals {
-    review.is_of(delivery) and review.decision is :approved and every other in approvals {
-      if other.is_of(delivery) and other.decision is :rejected { other.id < review.id }
+  any approval in approvals {
+    approval.is_of(delivery) and approval.decision is :approved and every other in approvals {
+      if other.is_of(delivery) and other.decision is :rejected { other.id < approval.id }
     }
   }
 }
@@ -61,7 +62,7 @@ pub spec fn Version.is_from(self, delivery: Delivery, approvals: [Approval]) -> 
     and @plate == delivery.plate
     and every frame: Int { @frames.has(frame) == is_among(frame, delivery.frames) }
     and (@standing is :approved) == is_approved(delivery, approvals)
-    and (@standing is :pending) == every review in approvals { not review.is_of(delivery) }
+    and (@standing is :pending) == every approval in approvals { not approval.is_of(delivery) }
 }
 
 // Whether each shot's versions are just the ones that were delivered for it.
@@ -145,7 +146,7 @@ fn versions_by_shot(deliveries: [Delivery], approvals: [Approval]) -> Map<Name, 
   }
 
   var shots = Map<Name, ShotWork>()
-  reviews = approvals.group_by(approval => (approval.shot, approval.version))
+  by_version = approvals.group_by(approval => (approval.shot, approval.version))
   groups = deliveries.group_by(each => (each.shot, each.version))
   for (shot, number), listings in groups {
     invariant every done in deliveries {
@@ -164,16 +165,16 @@ fn versions_by_shot(deliveries: [Delivery], approvals: [Approval]) -> Map<Name, 
     prove listings.has(delivery)
     if listings.any(other => other != delivery) { fail Conflict.delivery(shot, number) }
 
-    its_reviews = reviews.get((shot, number)) else []
-    prove every review: Approval {
-      its_reviews.has(review) == (approvals.has(review) and review.is_of(delivery))
+    its_approvals = by_version.get((shot, number)) else []
+    prove every approval: Approval {
+      its_approvals.has(approval) == (approvals.has(approval) and approval.is_of(delivery))
     }
 
     version = Version {
       number,
       plate: delivery.plate,
       frames: Frames.of(delivery.frames),
-      standing: standing_after(its_reviews),
+      standing: standing_after(its_approvals),
     }
 
     prove version.is_from(delivery, approvals)
@@ -224,17 +225,18 @@ fn add_jobs(edit shots: Map<Name, ShotWork>, jobs: [Job]) {
   }
 }
 
-// The latest review of a version stands, whatever order they're listed in. A rejection wins a tie.
-fn standing_after(reviews: [Approval]) -> Standing {
-  claim (result is :pending) == reviews.is_empty()
-  claim (result is :approved) == any review in reviews {
-    review.decision is :approved and every other in reviews {
-      if other.decision is :rejected { other.id < review.id }
+// The latest decision on a version stands, whatever order they're listed in. A rejection wins a
+// tie.
+fn standing_after(approvals: [Approval]) -> Standing {
+  claim (result is :pending) == approvals.is_empty()
+  claim (result is :approved) == any approval in approvals {
+    approval.decision is :approved and every other in approvals {
+      if other.decision is :rejected { other.id < approval.id }
     }
   }
 
-  latest = reviews.max_by(review => review.id) else return :pending
-  if reviews.any(review => review.id == latest.id and review.decision is :rejected) {
+  latest = approvals.max_by(approval => approval.id) else return :pending
+  if approvals.any(approval => approval.id == latest.id and approval.decision is :rejected) {
     :rejected
   } else {
     :approved
