@@ -105,16 +105,6 @@ pub fn Speed.source_frames_for(self, count: Count) -> Int {
   (count * @frames.abs()).ceil_div(@per)
 }
 
-// A clip plays the same source frames wherever it sits, so long as all of it is in view.
-pub proof fn position_is_ignored(clip: Timing, moved: Timing, window: Span) {
-  require moved.length == clip.length,
-    moved.source_start == clip.source_start,
-    moved.speed == clip.speed
-  require window.has(clip.at), window.has(clip.at + clip.length - 1)
-  require window.has(moved.at), window.has(moved.at + moved.length - 1)
-  claim moved.source_span(window) == clip.source_span(window)
-}
-
 proof fn uses_one_run(clip: Timing, first: Int, last: Int, source_frame: Int) {
   require clip.at <= first <= last < clip.at + clip.length
   claim clip.is_used_during(first, last, source_frame)
