@@ -192,7 +192,7 @@ below, says where they stop.
 - With `--since`, no report is printed until both revisions have been read. The changes are between
   those two, with the same spares and one reading of the vendor's lists.
 
-**The review** (src/review.stet and src/spares.stet, with "needed" defined in src/playback.stet)
+**The review** (src/review.stet and src/proofs/spares_are_enough.stet, with "needed" defined in src/playback.stet)
 - The needed frames are exactly those that a reel shows, however they're nested or retimed, those
   that a sped-up clip skips, and the spares, less any that are outside that clip's `plate_frames`.
   A frame that's shown is never left out. Spares grow with speed, and are never fewer than asked for
@@ -217,7 +217,7 @@ below, says where they stop.
   given the versions that are really cut in is only tested.
 - If a ready shot has nothing to update, every approved version of it that the film shows is usable.
 
-**Moving shots** (src/moving.stet)
+**Moving shots** (src/proofs/moves_keep_orders.stet)
 - If no reel is nested in another, moving shots or whole sequences among the reels changes no order.
 - In any film, moving a clip within, into or out of a nested sequence changes no order, on two
   conditions. All of the clip is in view, before and after. And wherever it's seen, the sequences
@@ -225,7 +225,7 @@ below, says where they stop.
 - Moving a normal-speed shot into a slowed sequence doesn't meet the second condition. That it changes
   no order is only tested. A sped-up shot can need fewer spares there, so its order can change.
 
-**Changes** (src/changes.stet and src/reconciling.stet)
+**Changes** (src/changes.stet and src/proofs/changes_add_up.stet)
 - A shot gains exactly the frames that are needed now and weren't before, and loses exactly the
   reverse. So what it needed, less what it lost, plus what it gained, is what it needs now. A shot
   that isn't listed needs just what it did.
@@ -234,7 +234,7 @@ below, says where they stop.
 - Every frame to order is either in a new order or would have been ordered before, and never both.
   A moved shot has no new order, and no job that's newly to pause or resume.
 
-**One reel** (src/one_reel.stet, src/narrowing.stet and src/main.stet)
+**One reel** (src/one_reel.stet, src/proofs/reel_keeps_its_shots.stet and src/main.stet)
 - A reel's report has every shot that the reel uses, once, and no other. Each is just as in the whole
   film's report. So it lists every frame that any reel needs of that shot, and never says to pause
   work on one of them.

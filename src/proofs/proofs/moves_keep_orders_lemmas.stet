@@ -1,5 +1,5 @@
 // Why a film uses no frame after a move that it didn't use before.
-part of moving
+part of moves_keep_orders
 
 proof fn moves_need_nothing_new(before: Cut, after: Cut, spares: Int) {
   require only_moves(before, after, spares)

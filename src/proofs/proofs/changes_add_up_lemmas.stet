@@ -1,5 +1,5 @@
 // How the claims about two lists of reviews add up to those about two cuts.
-part of reconciling
+part of changes_add_up
 
 spec fn is_review(
   found: ShotReview,

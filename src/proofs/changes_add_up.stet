@@ -1,13 +1,13 @@
 // Proves that the changes account for every difference between two cuts. Nothing here runs.
-part proofs/reconciling
+part proofs/changes_add_up_lemmas
 
-import ./changes { Change, is_ordered, kind_between, review_of }
-import ./cut { Cut, Name, Shot }
-import ./needs { Need }
-import ./playback { film_needs }
-import ./review { ShotReview, are_needs_of }
-import ./timing { Count }
-import ./work { Job, ShotWork, Version, jobs_of, versions_of }
+import ../changes { Change, is_ordered, kind_between, review_of }
+import ../cut { Cut, Name, Shot }
+import ../needs { Need }
+import ../playback { film_needs }
+import ../review { ShotReview, are_needs_of }
+import ../timing { Count }
+import ../work { Job, ShotWork, Version, jobs_of, versions_of }
 
 spec fn is_needed(film: Cut, spares: Int, id: Name, plate: Name, frame: Int) -> Bool {
   opaque

@@ -1,12 +1,12 @@
 // Proves that moving shots within a film creates no order. Nothing here runs.
-part proofs/moving
+part proofs/moves_keep_orders_lemmas
 
-import ./cut { Clip, Cut, Name, Nested, Shot, Source }
-import ./needs { Need }
-import ./playback { SourceFrame, Trail, clips_in, film_needs, is_trail, is_used, leads_to, plays }
-import ./review { ShotReview, are_needs_of }
-import ./timing { Count }
-import ./work { ShotWork, jobs_of, versions_of }
+import ../cut { Clip, Cut, Name, Nested, Shot, Source }
+import ../needs { Need }
+import ../playback { SourceFrame, Trail, clips_in, film_needs, is_trail, is_used, leads_to, plays }
+import ../review { ShotReview, are_needs_of }
+import ../timing { Count }
+import ../work { ShotWork, jobs_of, versions_of }
 
 // Whether they differ in nothing but where they start. The source may be a shot or a whole
 // sequence.

@@ -1,8 +1,8 @@
 // Proves that the spares are enough for what editors want them for, without saying how they're
 // counted. Nothing here runs.
-import ./cut { Clip, Cut, Name, Nested, Shot, Source }
-import ./playback { SourceFrame, clips_in, film_needs, is_used }
-import ./timing { Count, Timing }
+import ../cut { Clip, Cut, Name, Nested, Shot, Source }
+import ../playback { SourceFrame, clips_in, film_needs, is_used }
+import ../timing { Count, Timing }
 
 // A path is a clip of a reel, then a clip of the sequence that it nests, and so on down.
 pub spec fn source_of(reel: Name, path: [Clip]) -> Source {

@@ -1,14 +1,14 @@
 // Proves that a report on one reel has that reel's shots, and no others. Nothing here runs.
-import ./changes { Change }
-import ./cut { Cut, Name, Shot }
-import ./frames { is_among }
-import ./needs { Need }
-import ./one_reel { narrow }
-import ./playback { reel_needs, reel_uses }
-import ./report { Report }
-import ./review { ShotReview }
-import ./timing { Count }
-import ./work { Job, ShotWork, Version, jobs_of, versions_of }
+import ../changes { Change }
+import ../cut { Cut, Name, Shot }
+import ../frames { is_among }
+import ../needs { Need }
+import ../one_reel { narrow }
+import ../playback { reel_needs, reel_uses }
+import ../report { Report }
+import ../review { ShotReview }
+import ../timing { Count }
+import ../work { Job, ShotWork, Version, jobs_of, versions_of }
 
 spec fn has_just_its_shots(rows: [ShotReview], film: Cut, reel: Name, spares: Int) -> Bool {
   rows.all_distinct(row => row.shot) and every id: Name {
