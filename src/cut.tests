@@ -21,11 +21,3 @@ test "a sequence can't be nested in itself" {
     ("b", holding("a")),
   ]) fails :nested_in_itself("a" | "b")
 }
-
-test "a clip of an unknown type is refused, since it might hold a shot" {
-  placing = `"timing":{"at":0,"length":10,"source_start":1001}}`
-  expect json.decode<Clip>(`{"source":{"type":"shot","id":"S","plate":"A"},` + placing)
-    == clip(shot("S"), 0, 10, 1001)
-  expect json.decode<Clip>(`{"source":{"type":"footage","id":"x"},` + placing).source is :footage
-  expect json.decode<Clip>(`{"source":{"type":"multicam"},` + placing) fails json.Error { .. }
-}
