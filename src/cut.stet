@@ -10,8 +10,6 @@ pub type Name = Text
   where not it.is_empty(), "can't be empty",
     not it.contains("\u{fffd}"), "the name is damaged (it has half a surrogate pair or U+FFFD)"
 
-pub type NonEmptyText = Text where not it.is_empty(), "can't be empty"
-
 pub type VersionNumber = Int where it >= 0
 
 // An effects shot. Its frames are numbered as in its plate, which is the camera take that the

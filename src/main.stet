@@ -8,7 +8,7 @@ import io
 import tasks
 import web
 import ./changes
-import ./cut { Cut, Name, NonEmptyText }
+import ./cut { Cut, Name }
 import ./editorial
 import ./one_reel
 import ./report { Comparison, Report }
@@ -18,17 +18,21 @@ import ./timing { Count }
 import ./vendor
 import ./work { ShotWork }
 
-type RevisionId = NonEmptyText where it != "latest", "has to be a revision's own id"
+// It isn't a Name, which would refuse U+FFFD. What the user types wasn't read from JSON, so it's
+// looked for just as it is.
+type Argument = Text where not it.is_empty(), "can't be empty"
+
+type RevisionId = Argument where it != "latest", "has to be a revision's own id"
 
 // Finds the effects shots that are too short, outdated or no longer needed in a film's edit.
 // Set EDIT_URL, EDIT_TOKEN, VENDOR_URL and VENDOR_TOKEN first.
 data Options {
-  film: NonEmptyText,
-  revision: NonEmptyText = "latest",  // the revision of the edit to check
-  since: RevisionId?,  // also show what changed since this revision, and what it costs
-  reel: NonEmptyText?,  // report only on the shots that this reel uses
-  spares: Count = 8,  // the spare frames needed at each end of a shot
-  json: Bool,  // print the report as JSON
+  film: Argument,
+  revision: Argument = "latest",  // the revision of the edit to check
+  since: RevisionId?,             // also show what changed since this revision, and what it costs
+  reel: Argument?,                // report only on the shots that this reel uses
+  spares: Count = 8,              // the spare frames needed at each end of a shot
+  json: Bool,                     // print the report as JSON
 }
 
 Options is cli.Cli {

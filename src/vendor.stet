@@ -3,15 +3,18 @@ import error
 import json { Json }
 import web
 import ./calls
-import ./cut { Name, NonEmptyText }
+import ./cut { Name }
 import ./work { Approval, Delivery, Job, ShotWork }
 
 // A server may send a few pages that are empty or that overlap. This many in a row means that it's
 // stuck, even if its cursors keep changing.
 const max_idle_pages = 1000
 
+// It isn't a Name, so damage doesn't fail the run. Half a surrogate pair is sent back as U+FFFD.
+type Cursor = Text where not it.is_empty(), "can't be empty"
+
 // `next` is null on the last page. If it's left out, the list may have been cut short.
-data Page<T> { items: List<T>, next: NonEmptyText?? }
+data Page<T> { items: List<T>, next: Cursor?? }
 Page<T: Json> is Json
 
 pub fn fetch_work(api: web.Client, film: Str) -> Map<Name, ShotWork> {
@@ -71,7 +74,7 @@ fn fetch_list<T: Json + Owned + Key + Copy>(api: web.Client, film: Str, list: St
 fn fetch_pages<T: Json + Owned + Key + Copy>(api: web.Client, film: Str, list: Str) -> List<T> {
   claim if succeeds { is_whole_list(result) }
 
-  var items = Set<T>(), followed = Set<NonEmptyText>(), idle_pages = 0
+  var items = Set<T>(), followed = Set<Cursor>(), idle_pages = 0
   var page = calls.get_json<Page<T>>(api, "/films/{film}/{list}")
   loop {
     invariant every item: T {
