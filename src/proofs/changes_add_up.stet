@@ -1,5 +1,5 @@
 // Proves that the changes account for every difference between two cuts. Nothing here runs.
-part proofs/changes_add_up_lemmas
+part changes_add_up_lemmas
 
 import ../changes { Change, is_ordered, kind_between, review_of }
 import ../cut { Cut, Name, Shot }

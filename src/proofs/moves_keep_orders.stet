@@ -1,5 +1,5 @@
 // Proves that moving shots within a film creates no order. Nothing here runs.
-part proofs/moves_keep_orders_lemmas
+part moves_keep_orders_lemmas
 
 import ../cut { Clip, Cut, Name, Nested, Shot, Source }
 import ../needs { Need }
