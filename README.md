@@ -1,10 +1,28 @@
 # cutcheck
 
-Compares a film's latest edit with the effects vendor's deliveries, frame by frame. It reports the
-versions that are usable, the exact frames to order and the work that can be paused. It only reads.
+A film's edit changes daily while an outside studio, the vendor, works on its visual effects. cutcheck
+reads the edit from one server and the vendor's work from another, and compares them frame by frame.
+It tells you which shots are ready, exactly which frames to order, and which work can be paused. It
+changes nothing on either server.
 
-Build it with `stet build`, and try it on the demo film:
+## The words that it uses
+- A **revision** is one saved state of the edit, and its **cut** is the film as it stood then.
+- A **sequence** is a timeline of **clips**. Each clip plays part of a shot, of plain footage or of
+  another, **nested** sequence. A **reel** is one of the top sequences that the film is divided into.
+- A **shot** is a piece of the film that needs effects. Its **plate** is the camera take that they're
+  added to, and its frames are numbered as in that plate.
+- **Spares** are extra frames at each end of a shot, so that the editors can still lengthen it. A shot
+  **needs** the frames that the cut uses, and the spares.
+- A **version** is one delivery of a shot by the vendor. It's approved, rejected or awaiting approval.
+  It's **usable** if it's approved and has every needed frame, from the right plate. It's **cut in** if
+  the editors have put it in a clip.
+- A **job** is an order that the vendor has taken. It's **open** while it's active or paused.
 
+## Trying it
+From the top of the project, build the program and run it on the demo film, which is called tide.
+The script stands in for both servers, and needs Python 3.10 or later.
+
+    stet build
     python3 demo/servers.py tmp/main tide
 
 ```text
@@ -32,9 +50,13 @@ To update in the edit
   dock  v1    v2
 ```
 
-## Running it
-Set `EDIT_URL`, `EDIT_TOKEN`, `VENDOR_URL` and `VENDOR_TOKEN`. Each token is sent to its own server
-as a bearer token, so a URL has to be https unless it's on the same machine.
+Here dock is ready, though the editors should swap its v1 for v2. gull now uses another plate, so it
+has to be made again, and wave lacks 20 frames. whale has left the film, so its job can be paused.
+
+## Running it on your film
+Set `EDIT_URL` and `VENDOR_URL` to the addresses of [the two servers](#the-servers), and `EDIT_TOKEN`
+and `VENDOR_TOKEN` to their tokens. Each token is sent to its own server as a bearer token, so a URL has
+to be https unless it's on the same machine. Then run:
 
     tmp/main FILM [--revision ID] [--since ID] [--reel ID] [--spares N] [--json]
 
@@ -42,10 +64,12 @@ The default is the latest revision, with 8 spare frames at each end. It exits wi
 whatever that found, with 1 if anything couldn't be read or used, and with 2 for a wrong option or
 setting. An option that takes a value can't be given twice. There's never a partial report.
 
+Each shot has one of these statuses. Frames from two versions are never put together.
+
 | Status | Meaning |
 |-|-|
 | ready | One approved version has every needed frame |
-| awaiting approval | One version has them all, and hasn't been reviewed |
+| awaiting approval | One version has them all, and is neither approved nor rejected yet |
 | too short | Each version that isn't rejected or outdated lacks a frame |
 | rejected | Every version from the plate in the cut was rejected |
 | outdated | Every version is from another plate (camera take) |
@@ -97,7 +121,7 @@ another version cut in is no change.
 | Cost | Meaning |
 |-|-|
 | Was, Now | Its status in each cut. In one that doesn't use it, that's unneeded, even if the vendor has never heard of it |
-| Plays with | The newest version that would be usable in the cut being checked with `--spares 0` |
+| Plays with | The newest version that would be usable in the cut being checked with `--spares 0`. That never makes the shot ready or shrinks its order |
 | New order | The frames in its order now that the other cut wouldn't have ordered from that plate. Even a trim can have some, if another version is now the one to extend |
 | Pause, Resume | The jobs that are to pause or resume now, and wouldn't have been before |
 
@@ -126,10 +150,13 @@ To order
 
 Every reel is still read, and **a shot that's in several reels is judged on all of them,** just as in
 the whole film's report. So its needed frames, status and order take in the other reels under "Reels",
-and a job that one of those needs is never listed to pause, or pointed out in any other way.
+and it can be too short in a reel that has all of its own frames. A job that one of those other reels
+needs is never listed to pause, or pointed out in any other way. A fault in any reel fails the run.
 
 With `--since`, the changes and their totals are for the shots that the reel uses in either revision.
-The other revision needn't have that reel. If the one being checked doesn't, the run exits with 1.
+Each is as in the whole film's report, so a shot that leaves for another reel has moved. The other
+revision needn't have that reel. If the one being checked doesn't, the run exits with 1.
+
 With `--json`, the document gains `reel`, the id, and its `reels` still lists all of the revision's.
 
 ## The servers
@@ -166,7 +193,7 @@ Both answer GET requests with JSON. demo/tide.json has a sample of each record.
   paused even if lengthening that part by the spares would bring it into view.
 - An open job's frames count toward whichever version is being ordered, even if the job began as an
   extension of one that's since been rejected.
-- "Ready" doesn't vouch for an unreviewed or undelivered version that's cut in.
+- "Ready" doesn't vouch for a version that's cut in while it's awaiting approval or undelivered.
 - An extension that's delivered with only its new frames is ordered again.
 - Only the whole film's report is sure to list the jobs to pause for a shot that's in no reel.
 - A damaged name fails the run, since it can't be told from another. That's a shot, plate, job,
@@ -177,87 +204,80 @@ Both answer GET requests with JSON. demo/tide.json has a sample of each record.
   place, so items could be missed if the vendor answered that with some other page.
 
 ## What's proved
-These hold for any answers that the servers give, in a run that doesn't crash. "What's only tested",
-below, says where they stop.
+In short, the judging is proved, while calling the servers and printing the report are only tested.
+For any answers that the servers give, in a run that doesn't crash:
+- A shot is ready exactly when one approved version has every needed frame, spares included.
+- An order has just the needed frames that are still missing and aren't already on order.
+- Moving a shot among the reels changes no order, so long as no reel is nested in another.
+- Work on a needed frame is never listed to pause, and there's no report until every reel has been read.
 
-**Reading** (src/editorial.stet, src/vendor.stet, src/work.stet, src/main.stet)
-- The cut has just the reels that the revision lists, and every sequence that's nested in them. Each
-  has the clips that the server gave for that revision.
-- Each of the vendor's lists is read until a page says that it's the last, and no item is dropped.
-  The jobs are read before the deliveries.
-- A shot has just the versions and jobs that the vendor lists for it. A version has its delivery's
-  plate and frames, and is approved exactly when it has an approval later than all of its rejections.
-- No report is printed until all of that has been read. The review is of that cut and those lists,
-  with the spares that were asked for.
-- With `--since`, no report is printed until both revisions have been read. The changes are between
-  those two, with the same spares and one reading of the vendor's lists.
+### The proofs in detail
+- **Reading.** The cut has just the revision's reels, and every sequence nested in them, with the clips
+  that the server gave. Each of the vendor's lists is read to its last page, jobs before deliveries.
+  A shot has just the versions and jobs that are listed for it, and a version is approved exactly when
+  it has an approval later than all of its rejections. The report is made from those, with the spares
+  that were asked for. `--since` reads both revisions in full, and the vendor's lists once.
+- **Needed frames.** They're exactly those that a reel shows, however they're nested or retimed, those
+  that a sped-up clip skips, and the spares, less any outside that clip's `plate_frames`. No frame
+  that's shown is left out. Unless the plate runs out, there are never fewer spares than were asked
+  for, and there are enough to play on for that many frames of the film.
+- **Shots.** Each shot that's needed, or has a version or a job, is listed once, and no other is. It has
+  just the reels that need a frame of it, just its usable versions, and the status that the table
+  above gives. The judging fails only if some spares don't fit in 32 bits.
+- **Orders.** A needed shot from one plate has an order for exactly the needed frames that are in
+  neither the version that it extends nor an open job for that plate. It never extends a version that's
+  rejected, is outdated or has no needed frame, and is for a new version only if that leaves none. It's
+  empty if a version that it could extend has every frame, or will once the open jobs are done.
+- **Jobs.** An active job can be paused exactly when none of its frames is needed. A paused job is to
+  resume exactly when it has a needed frame that's in neither the version to extend nor an active job,
+  except that none is with mixed plates.
+- **Updates.** A version that's cut in is listed to update exactly when its shot is ready, and it's
+  older than a usable version, rejected, outdated, or approved but short of a needed frame. If a ready
+  shot has nothing to update, every approved version of it that the film shows is usable.
+- **Moves.** Whole sequences can move among the reels as shots can. In any film, moving a clip within,
+  into or out of a nested sequence changes no order, if all of it is in view before and after, and the
+  sequences around it stretch the spares by as much as before.
+- **Changes.** Each shot that changed is listed once, and no other is, with exactly the frames that it
+  gained and lost, and the change and costs in the tables above. Every frame to order is either in a
+  new order or would have been ordered before, and never both. A moved shot costs nothing.
+- **One reel.** Its report has exactly the whole film's entries for the shots that it uses, and the
+  changes to those that it uses in either revision. If nothing else fails the run, `--reel` is refused
+  exactly when the revision doesn't list that reel.
 
-**The review** (src/review.stet and src/proofs/spares_are_enough.stet, with "needed" defined in src/playback.stet)
-- The needed frames are exactly those that a reel shows, however they're nested or retimed, those
-  that a sped-up clip skips, and the spares, less any that are outside that clip's `plate_frames`.
-  A frame that's shown is never left out. Spares grow with speed, and are never fewer than asked for
-  unless the plate runs out.
-- If a shot plays on, at either end, for as many frames of the film as there are spares, it shows
-  only needed frames, until it leaves its `plate_frames`.
-- Every shot that's needed or that the vendor has a version or a job for is reviewed once, and no
-  other is. It lists just the reels that need a frame of it. The review fails only if some spares
-  don't fit in 32 bits.
-- A shot is ready exactly when one approved version, from the right plate, has every needed frame,
-  and the usable versions are exactly those. Every other status is as in the table above.
-- Every needed shot that's cut from one plate gets an order, which may be empty. It's exactly the
-  needed frames that are in neither the version that it extends nor an open job for that plate.
-- An order never extends a version that's rejected, is outdated or has none of the needed frames, and
-  is for a new version only if that leaves none. It's empty if a version that it could extend has every
-  frame, or will once the open jobs are done.
-- An active job can be paused exactly when none of its frames is needed. A paused job is to be resumed
-  exactly when it has a needed frame that's in neither the version to extend nor an active job.
-  With mixed plates, none is resumed.
-- A version that's cut in is listed to update exactly when its shot is ready, and it's older than a
-  usable version, rejected, outdated, or approved but short of a needed frame. That this rule is
-  given the versions that are really cut in is only tested.
-- If a ready shot has nothing to update, every approved version of it that the film shows is usable.
+### What's checked on every run
+The run fails if an answer has the wrong shape, a number out of range or a damaged name. It fails if a
+clip has an unknown field or shows a frame outside its `plate_frames`, or if a sequence is nested in
+itself. It also fails if a list repeats a cursor, or its pages stop bringing new items.
 
-**Moving shots** (src/proofs/moves_keep_orders.stet)
-- If no reel is nested in another, moving shots or whole sequences among the reels changes no order.
-- In any film, moving a clip within, into or out of a nested sequence changes no order, on two
-  conditions. All of the clip is in view, before and after. And wherever it's seen, the sequences
-  around it stretch the spares by as much as before.
-- Moving a normal-speed shot into a slowed sequence doesn't meet the second condition. That it changes
-  no order is only tested. A sped-up shot can need fewer spares there, so its order can change.
-
-**Changes** (src/changes.stet and src/proofs/changes_add_up.stet)
-- A shot gains exactly the frames that are needed now and weren't before, and loses exactly the
-  reverse. So what it needed, less what it lost, plus what it gained, is what it needs now. A shot
-  that isn't listed needs just what it did.
-- Each shot that changed is listed once, and no other is. Its change and its costs are as in the
-  tables above.
-- Every frame to order is either in a new order or would have been ordered before, and never both.
-  A moved shot has no new order, and no job that's newly to pause or resume.
-
-**One reel** (src/one_reel.stet, src/proofs/reel_keeps_its_shots.stet and src/main.stet)
-- A reel's report has every shot that the reel uses, once, and no other. Each is just as in the whole
-  film's report. So it lists every frame that any reel needs of that shot, and never says to pause
-  work on one of them.
-- Its changes are exactly the whole film's changes to shots that the reel uses in either revision.
-- If nothing else fails the run, `--reel` is refused exactly when the revision doesn't list that reel.
-- Without `--reel`, the whole film's report is left as it is.
-
-## What's checked on every run
-That answers have the right shape and ranges, that no name in them is damaged, that no clip has an
-unknown field or shows a frame outside its `plate_frames`, that no sequence is nested in itself, that
-no page's cursor comes up twice, and that a list's pages keep bringing new items.
-
-## What's only tested
-- The calls themselves: their paths, tokens, cursors, retries, waits and time limit, and reading their
-  JSON, which includes finding a clip's unknown fields, and that two different names are never read as
-  one. The proofs start from the records that are read.
-- That good answers are accepted, and that a run ends, and soon. It won't if a server invents new
-  records forever, and it's slow if the nesting makes millions of separate stretches of frames.
-- Which version to extend when several could be, and that an exact repeat in a list counts once.
-- Which version to update to, and the order of the rows.
-- The command line, the messages, and the text and JSON that are printed, with their totals. The
-  proofs stop at the review, the changes and which of them a reel's report keeps.
+### What's only tested
+- The proofs start from the records that are read. Tests cover the calls' paths, tokens, cursors,
+  retries, waits and time limit. They also cover reading the JSON, which includes finding a clip's
+  unknown fields and keeping different names apart.
+- The proofs stop at what the report holds. Tests cover the command line, the messages, the order of
+  the rows, and the text and JSON that are printed, with their totals.
+- Only tests check which version is extended when several could be, which versions are found to be cut
+  in, which one they're to be updated to, and that an exact repeat in a list counts once.
+- Only tests show that moving a normal-speed shot into a slowed sequence changes no order. A sped-up
+  shot can need fewer spares there, so its order can change.
+- Only tests show that good answers are accepted, and that a run ends soon. It won't if a server invents
+  new records forever, and it's slow if the nesting makes millions of separate stretches of frames.
 
 test/feature.py compares the built program with a plain model on a film of 5,000 shots, on a recut
 of it, and on two of its reels. Each run takes the program under a second, apart from waiting for the
 servers.
+
+## Working on it
+Start at src/main.stet, and read NOTES.md for the rules that must always hold. A change has to pass
+`stet prove --thorough`, and then `stet test --thorough --scripts`.
+
+| In src/ | What's there |
+|-|-|
+| calls, editorial, clips_json, vendor | Reading the two servers |
+| cut, timing, work, frames, plates | The edit, the vendor's work, and sets of frames |
+| needs | Finding the needed frames and counting the spares |
+| status, orders, review | Judging each shot |
+| changes, one_reel | `--since` and `--reel` |
+| report, report_json | Printing |
+| playback, proofs/ | The definition of "needed", and the longer proofs. None of this runs |
+| main.tests, scenes/ | Tests of the whole command, against fake servers |
+| samples.tests, canned.tests | Helpers that the tests share |
