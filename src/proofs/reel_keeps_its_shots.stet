@@ -58,29 +58,7 @@ pub proof fn keeps_its_shots(
         ) {
       serves_every_reel(row, film, spares)
     }
-  } by {
-    right_row_serves(
-      row,
-      film,
-      spares,
-      shot_needs,
-      versions_of(work_by_shot, row.shot),
-      jobs_of(work_by_shot, row.shot),
-    )
   }
-}
-
-proof fn right_row_serves(
-  row: ShotReview,
-  film: Cut,
-  spares: Int,
-  shot_needs: [Need],
-  versions: [Version],
-  jobs: [Job],
-) {
-  require review.are_needs_of(shot_needs, film, spares, row.shot)
-  require row.is_right(shot_needs, versions, jobs)
-  claim serves_every_reel(row, film, spares)
 }
 
 pub proof fn keeps_its_changes(
