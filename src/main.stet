@@ -47,7 +47,8 @@ Options is cli.Cli {
 data Inputs { cut: Cut, work: Map<Name, ShotWork>, baseline: Baseline? }
 
 // The revision to compare with, reviewed against the same work.
-data Baseline { revision: Text, shots: List<ShotReview> }
+type Baseline { revision: Text, shots: List<ShotReview> }
+  claim changes.are_distinct(@shots)
 
 // ## What a report has to say
 
@@ -163,24 +164,8 @@ fn make_report(edit_api: web.Client, vendor_api: web.Client, options: Options) -
 
   claim vendor.fetch_work.calls.size <= 1
 
-  Inputs { cut, work, baseline } = gather_inputs(edit_api, vendor_api, options)
-  shots = review.of_film(cut, work, options.spares)
-
-  var since: Comparison? = none
-  if baseline is some(was) {
-    bare = review.of_film(cut, work, 0)
-    since = Comparison { revision: was.revision, changes: changes.between(was.shots, shots, bare) }
-  }
-
-  whole = Report {
-    film: options.film,
-    revision: cut.revision,
-    reels: cut.reels,
-    spares: options.spares,
-    shots,
-    since,
-  }
-
+  inputs = gather_inputs(edit_api, vendor_api, options)
+  whole = report_on_whole_film(inputs, options)
   if options.reel is some(reel) { one_reel.narrow(whole, reel) } else { whole }
 }
 
@@ -213,4 +198,19 @@ fn fetch_cut_and_work(
     () => editorial.fetch_cut(edit_api, film, revision),
     () => vendor.fetch_work(vendor_api, film),
   )
+}
+
+fn report_on_whole_film(take inputs: Inputs, options: Options) -> Report {
+  Inputs { cut, work, baseline } = take inputs
+  now = Report {
+    film: options.film,
+    revision: cut.revision,
+    reels: cut.reels,
+    spares: options.spares,
+    shots: review.of_film(cut, work, options.spares),
+  }
+
+  was = baseline else return now
+  changed = changes.between(was.shots, now.shots, review.of_film(cut, work, 0))
+  Report { ..now, since: Comparison { revision: was.revision, changes: changed } }
 }
